@@ -1,0 +1,49 @@
+// A rule joins conditions with and, or and not.
+import ./cases { Case, Condition }
+
+// One input with the `deciding` value settles a gate's output, whatever its other inputs are.
+pub table Gate | word: Str | deciding: Bool {
+  all_of       | "and"     | false
+  any_of       | "or"      | true
+}
+
+pub fn Gate.opposite(self) -> Gate {
+  if self is :all_of { :any_of } else { :all_of }
+}
+
+pub type Rule = input(Condition) | negation(Rule) | group(Gate, List<Rule>)
+
+// What a rule means. The claims about pairs are all in terms of this.
+pub spec fn is_true(rule: Rule, case: Case) -> Bool {
+  match rule {
+    :input(condition) => case.is_on(condition)
+    :negation(inner) => not is_true(inner, case)
+    :group(:all_of, parts) => parts.count(part => is_true(part, case)) == parts.size
+    :group(:any_of, parts) => parts.count(part => is_true(part, case)) > 0
+  }
+}
+
+pub fn Rule.outcome(self, case: Case) -> Bool {
+  claim result == is_true(self, case)
+
+  match self {
+    :input(condition) => case.is_on(condition)
+    :negation(inner) => not inner.outcome(case)
+    :group(gate, parts) => {
+      for part in parts {
+        if part.outcome(case) == gate.deciding { return gate.deciding }
+      }
+
+      not gate.deciding
+    }
+  }
+}
+
+// The conditions in the order that they're written, with any repeats.
+pub fn Rule.inputs(self) -> List<Condition> {
+  match self {
+    :input(condition) => [condition]
+    :negation(inner) => inner.inputs()
+    :group(_, parts) => parts.flat_map(part => part.inputs())
+  }
+}
