@@ -1,6 +1,7 @@
 // Lets tests write rules and cases as text.
 import scan
 import ./cases { Case }
+import ./pairs { Pair }
 import ./rule { Gate, Rule }
 
 // Reads a rule such as "A and not (B or C)".
@@ -39,4 +40,8 @@ pub fn case_of(text: Str) -> Case {
   }
 
   case
+}
+
+pub fn pair_of(first: Str, second: Str) -> Pair {
+  Pair { first: case_of(first), second: case_of(second) }
 }

@@ -1,0 +1,97 @@
+// When a pair of cases counts, and which conditions have such a pair.
+import ./cases { Case, Condition, ConditionCount, all_cases, conditions, max_conditions }
+import ./rule { Rule, is_true }
+
+pub data Pair { first: Case = Case {}, second: Case = Case {} }
+
+pub type Verdict = identical_cases | several_differ | same_outcome(Condition) | counts(Condition)
+
+// The brief's rule: this condition differs, no other does, and the outcome changes.
+pub spec fn isolates(rule: Rule, pair: Pair, condition: Condition) -> Bool {
+  differs_only_in(pair, condition) and is_true(rule, pair.first) != is_true(rule, pair.second)
+}
+
+pub spec fn differs_only_in(pair: Pair, condition: Condition) -> Bool {
+  every other: Condition {
+    (pair.first.is_on(other) != pair.second.is_on(other)) == (other == condition)
+  }
+}
+
+pub fn Pair.flipping(first: Case, condition: Condition) -> Pair {
+  Pair { first, second: first.flipped(condition) }
+}
+
+pub fn Pair.differs_in(self, condition: Condition) -> Bool {
+  @first.is_on(condition) != @second.is_on(condition)
+}
+
+pub fn Pair.differences(self) -> List<Condition> {
+  conditions(max_conditions).filter(condition => @differs_in(condition))
+}
+
+pub fn Pair.fits(self, count: ConditionCount) -> Bool { @first.fits(count) and @second.fits(count) }
+
+pub fn judge(rule: Rule, pair: Pair) -> Verdict {
+  claim every condition: Condition {
+    (result == :counts(condition)) == isolates(rule, pair, condition)
+  }
+
+  claim if result is :same_outcome(condition) {
+    differs_only_in(pair, condition) and is_true(rule, pair.first) == is_true(rule, pair.second)
+  }
+
+  claim (result is :identical_cases) == (pair.first == pair.second)
+
+  if pair.first == pair.second { return :identical_cases }
+  for condition in 0..max_conditions {
+    if pair.second != pair.first.flipped(condition) { continue }
+    if rule.outcome(pair.first) == rule.outcome(pair.second) { return :same_outcome(condition) }
+    return :counts(condition)
+  }
+
+  :several_differ
+}
+
+// Nobody loses a point for which of the two cases they wrote first.
+pub proof fn order_makes_no_difference(rule: Rule, first: Case, second: Case) {
+  spec forward = judge(rule, Pair { first, second })
+  spec backward = judge(rule, Pair { first: second, second: first })
+  claim if forward is :counts(_) { backward == forward }
+}
+
+// Searches the truth table for a pair that shows the condition.
+pub fn find_pair(rule: Rule, count: ConditionCount, condition: Condition) -> Pair? {
+  claim if result is some(pair) { pair.fits(count) and isolates(rule, pair, condition) }
+  claim if result is none {
+    every pair: Pair { not (pair.fits(count) and isolates(rule, pair, condition)) }
+  }
+
+  find_pair_among(all_cases(count), rule, condition)
+}
+
+// Searches a test set for a pair that shows the condition.
+pub fn find_pair_among(test_set: [Case], rule: Rule, condition: Condition) -> Pair? {
+  claim if result is some(pair) {
+    test_set.has(pair.first) and test_set.has(pair.second) and isolates(rule, pair, condition)
+  }
+
+  claim if result is none {
+    every first in test_set {
+      every second in test_set { not isolates(rule, Pair { first, second }, condition) }
+    }
+  }
+
+  for case in test_set {
+    pair = Pair.flipping(case, condition)
+    proof has_one_partner(case, condition)
+    if test_set.has(pair.second) and judge(rule, pair) == :counts(condition) { return pair }
+  }
+
+  none
+}
+
+proof fn has_one_partner(first: Case, condition: Condition) {
+  claim every second: Case {
+    differs_only_in(Pair { first, second }, condition) == (second == first.flipped(condition))
+  }
+}
