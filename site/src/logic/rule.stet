@@ -47,3 +47,13 @@ pub fn Rule.inputs(self) -> List<Condition> {
     :group(_, parts) => parts.flat_map(part => part.inputs())
   }
 }
+
+pub fn Rule.uses(self, condition: Condition) -> Bool { @inputs().has(condition) }
+
+pub fn Rule.repeats(self, condition: Condition) -> Bool {
+  @inputs().count(input => input == condition) > 1
+}
+
+// Names a part of a rule by the position to take at each level, from the outside in. What's under a
+// `not` has position 0.
+pub type Place = List<Int>
