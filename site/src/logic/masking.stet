@@ -1,6 +1,6 @@
 // Finds where another condition masks the one that's being tested.
 import ./cases { Case, Condition }
-import ./pairs { Pair }
+import ./pairs { Pair, isolates }
 import ./rule { Gate, Place, Rule }
 
 // On its way to the outcome, a condition meets other parts of the rule at gates. `tested` is the
@@ -27,6 +27,11 @@ pub fn meetings(rule: Rule, condition: Condition) -> List<Meeting> {
 // Everywhere that this pair masks the condition. Its change stops at the first, and the later ones
 // would stop it too.
 pub fn masks(rule: Rule, pair: Pair, condition: Condition) -> List<Meeting> {
+  // A pair that counts is never said to be masked.
+  claim if isolates(rule, pair, condition) { result.is_empty() }
+
+  // A repeated condition may be blocked on one path, and still get through on the other.
+  if rule.outcome(pair.first) != rule.outcome(pair.second) { return [] }
   meetings(rule, condition).filter(meeting => meeting.blocks(pair))
 }
 

@@ -24,6 +24,10 @@ test "a condition that appears twice can cancel itself out, with nothing masking
   expect maskers("(A and B) or (not A and C)", "FFF", "TFF", 0) == [rule_of("B"), rule_of("C")]
 }
 
+test "a repeated condition isn't masked if one of its paths is open" {
+  expect maskers("(A and B) or (not A and C)", "FTF", "TTF", 0).is_empty()
+}
+
 expect causes(rule_of("A or B"), case_of("TF")) == [0]
 expect causes(rule_of("A or B"), case_of("FF")) == [0, 1]
 expect causes(rule_of("not (A and not B)"), case_of("TT")) == [1]

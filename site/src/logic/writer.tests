@@ -1,0 +1,85 @@
+import ./cases { all_cases }
+import ./helpers { rule_of }
+import ./masking { masks }
+import ./pairs { Pair, judge }
+
+fn written(seed: Int, style: Style, nesting: Nesting?) -> Written {
+  var rng = random.new(seed)
+  write_rule(edit rng, style, nesting)
+}
+
+fn every_nesting() -> List<Nesting> {
+  var operands = List<Operand>(), nestings = List<Nesting>()
+  for is_negated in [false, true] {
+    operands.push(Operand { is_negated })
+    for gate in Gate.all { operands.push(Operand { is_negated, gate }) }
+  }
+
+  for gate in Gate.all {
+    for is_negated in [false, true] {
+      for tested in operands {
+        for masker in operands { nestings.push(Nesting { gate, is_negated, tested, masker }) }
+      }
+    }
+  }
+
+  nestings
+}
+
+test "a rule brings in its conditions in order" (seed: Int, style: Style, nesting: Nesting?) {
+  draft = written(seed, style, nesting)
+  inputs = draft.rule.inputs()
+  var introduced = List<Condition>()
+  for input in inputs {
+    if not introduced.has(input) { introduced.push(input) }
+  }
+
+  expect introduced == conditions(draft.count)
+  expect inputs.size - draft.count == if style.has_repeat { 1 } else { 0 }
+}
+
+test "every nesting can come back, in a rule of any size" {
+  set_time_limit(2m)
+  style = Style { count: each(3..=6), has_repeat: each(false, true) }
+  for seed, nesting in every_nesting() {
+    draft = written(seed, style, nesting)
+
+    // Some pair for a condition that will be asked about is masked by just that nesting.
+    expect draft.isolable().any(condition => all_cases(draft.count).any(case => {
+      masks(draft.rule, Pair.flipping(case, condition), condition)
+        .any(mask => Nesting.at(mask) == nesting)
+    }))
+  }
+}
+
+test "a pair is said to be masked just when its outcome stays the same" (seed: Int, style: Style) {
+  set_time_limit(2m)
+  draft = written(seed, style, none)
+  for condition in conditions(draft.count) {
+    for case in all_cases(draft.count) {
+      pair = Pair.flipping(case, condition)
+      is_masked = not masks(draft.rule, pair, condition).is_empty()
+      if judge(draft.rule, pair) is :counts(_) {
+        expect not is_masked
+      } else {
+        // A repeated condition may have cancelled itself out instead.
+        expect is_masked or draft.rule.repeats(condition)
+      }
+    }
+  }
+}
+
+test "the easier styles keep `not` where they say" (seed: Int, count: RuleSize) {
+  plain = written(seed, Style { count, negations: :nowhere }, none).rule
+  expect not has_part(plain, part => part is :negation(_))
+
+  negated = written(seed, Style { count, negations: :on_conditions }, none).rule
+  expect has_part(negated, part => part is :negation(:input(_)))
+  expect not has_part(negated, part => part is :negation(:group(_, _)))
+}
+
+test "a nesting's example has that nesting" (nesting: Nesting) {
+  expect nestings_around(example_of(nesting), 0).last() == nesting
+}
+
+expect is_stutter(rule_of("A or B or not A")) and not is_stutter(rule_of("A or (B and not A)"))
