@@ -38,7 +38,7 @@ pub fn masks(rule: Rule, pair: Pair, condition: Condition) -> List<Meeting> {
 fn meetings_within(
   rule: Rule,
   condition: Condition,
-  place: Place,
+  place: [Int],
   is_negated: Bool,
 ) -> List<Meeting> {
   if rule is :negation(inner) {

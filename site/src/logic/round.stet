@@ -1,0 +1,99 @@
+// One rule, the conditions that are asked about it, and the credit for showing them.
+import ./cases { Case, Condition, ConditionCount }
+import ./pairs { Pair, Verdict, find_pair, find_pair_among, isolates, judge }
+import ./rule { Rule }
+
+// `answer` is the pair by which the trainee showed the condition, once she has.
+pub data Question { condition: Condition, answer: Pair? = none }
+
+// `inherited` is someone else's test set, and is empty in a round that starts from nothing.
+pub type Round {
+  pub readonly rule: Rule,
+  pub readonly count: ConditionCount,
+  pub readonly inherited: List<Case>,
+  pub readonly questions: List<Question>,
+}
+  // Every condition that's asked about has a pair that the switches can be set to.
+  claim every question in @questions { has_pair(@rule, @count, question.condition) }
+  // Only a pair that counts is ever taken as an answer.
+  claim every question in @questions {
+    if question.answer is some(pair) { isolates(@rule, pair, question.condition) }
+  }
+
+spec fn has_pair(rule: Rule, count: ConditionCount, condition: Condition) -> Bool {
+  any pair: Pair { pair.fits(count) and isolates(rule, pair, condition) }
+}
+
+spec fn shows(test_set: [Case], rule: Rule, condition: Condition) -> Bool {
+  any first in test_set {
+    any second in test_set { isolates(rule, Pair { first, second }, condition) }
+  }
+}
+
+pub fn Round.new(take rule: Rule, count: ConditionCount, take inherited: List<Case>) -> Round {
+  // It asks about just those conditions that can be shown, and haven't been.
+  claim every condition in 0..count {
+    result.is_open(condition)
+      == (has_pair(rule, count, condition) and not shows(inherited, rule, condition))
+  }
+
+  var questions = List<Question>()
+  for condition in 0..count {
+    if find_pair(rule, count, condition) is none { continue }
+    if find_pair_among(inherited, rule, condition) is none {
+      questions.push(Question { condition })
+    }
+  }
+
+  Round { rule, count, inherited, questions }
+}
+
+pub fn Round.is_open(self, condition: Condition) -> Bool { @questions.has(Question { condition }) }
+
+pub fn Round.points(self) -> Int { @questions.count(question => question.answer is not none) }
+
+pub fn Round.submit(edit self, pair: Pair) -> Verdict {
+  // Whichever pair shows an open condition earns one point, and nothing else earns any.
+  spec earns = any condition: Condition {
+    (old self).is_open(condition) and isolates(old @rule, pair, condition)
+  }
+
+  claim @points() == (old self).points() + if earns { 1 } else { 0 }
+
+  // A miss takes nothing away.
+  claim if not earns { identical(self, old self) }
+
+  verdict = judge(@rule, pair)
+  :counts(condition) = verdict else return verdict
+  if @questions.find(Question { condition }) is some(at) { @questions[at].answer = pair }
+  verdict
+}
+
+pub fn Round.first_open(self) -> Condition? {
+  @questions.first_where(question => question.answer is none)?.condition
+}
+
+pub fn Round.is_finished(self) -> Bool { @first_open() is none }
+
+// The inherited cases, and then each new one from the trainee's answers.
+pub fn Round.test_set(self) -> List<Case> {
+  var test_set = @inherited
+  for question in @questions {
+    pair = question.answer else continue
+    for case in [pair.first, pair.second] {
+      if not test_set.has(case) { test_set.push(case) }
+    }
+  }
+
+  test_set
+}
+
+pub type Standing = open | answered(Pair) | inherited(Pair) | impossible
+
+pub fn Round.standing(self, condition: Condition) -> Standing {
+  if @questions.first_where(question => question.condition == condition) is some(question) {
+    return if question.answer is some(pair) { :answered(pair) } else { :open }
+  }
+
+  :inherited(find_pair_among(@inherited, @rule, condition) else return :impossible)
+}
