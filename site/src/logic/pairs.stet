@@ -31,6 +31,15 @@ pub fn Pair.differences(self) -> List<Condition> {
 
 pub fn Pair.fits(self, count: ConditionCount) -> Bool { @first.fits(count) and @second.fits(count) }
 
+// The test set, followed by whichever of the two cases it hasn't got.
+pub fn Pair.added_to(self, take test_set: List<Case>) -> List<Case> {
+  for case in [@first, @second] {
+    if not test_set.has(case) { test_set.push(case) }
+  }
+
+  test_set
+}
+
 pub fn judge(rule: Rule, pair: Pair) -> Verdict {
   claim every condition: Condition {
     (result == :counts(condition)) == isolates(rule, pair, condition)

@@ -79,10 +79,7 @@ pub fn Round.is_finished(self) -> Bool { @first_open() is none }
 pub fn Round.test_set(self) -> List<Case> {
   var test_set = @inherited
   for question in @questions {
-    pair = question.answer else continue
-    for case in [pair.first, pair.second] {
-      if not test_set.has(case) { test_set.push(case) }
-    }
+    if question.answer is some(pair) { test_set = pair.added_to(test_set) }
   }
 
   test_set
