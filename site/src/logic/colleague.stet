@@ -20,7 +20,7 @@ pub fn unfinished_set(edit rng: Rng, written: Written, left_out: Condition) -> L
     rng.shuffle(edit fresh_cases)
 
     // Like any tester, the author builds on the cases so far where that's possible.
-    for start in test_set + fresh_cases {
+    for start in (copy test_set) + (copy fresh_cases) {
       pair = Pair.flipping(start, condition)
       does_count = judge(written.rule, pair) is :counts(_)
       if does_count == gaps.has(condition) { continue }

@@ -1,0 +1,58 @@
+// The nestings that have fooled the trainee, and which of them comes back next.
+import ./nesting { Nesting }
+
+// One clean pass could be luck.
+pub const passes_to_clear = 2
+pub type Passes = Int where 0 <= it <= passes_to_clear
+
+// Rounds are numbered from 1. `scored_in` is the last one that added a miss or a pass, and
+// `dealt_in` is the last whose rule was built around this nesting.
+pub data Trap {
+  nesting: Nesting,
+  misses: Int = 1,
+  passes: Passes = 0,
+  scored_in: Int,
+  dealt_in: Int = 0,
+}
+
+pub fn Trap.is_cleared(self) -> Bool { @passes == passes_to_clear }
+
+pub data WatchList { traps: List<Trap> = [] }
+
+pub fn WatchList.is_due(self, nesting: Nesting) -> Bool {
+  @traps.any(trap => trap.nesting == nesting and not trap.is_cleared())
+}
+
+pub fn WatchList.record_miss(edit self, nesting: Nesting, round: Int) {
+  claim @is_due(nesting)
+  claim every trap in old @traps { trap.is_cleared() or @is_due(trap.nesting) }
+
+  if @traps.find_where(trap => trap.nesting == nesting) is some(at) {
+    @traps[at] = Trap { ..@traps[at], misses: @traps[at].misses + 1, passes: 0, scored_in: round }
+  } else {
+    @traps.push(Trap { nesting, scored_in: round })
+  }
+}
+
+// Notes that the trainee got through these nestings at the first try. A nesting earns at most one
+// pass in a round, and none in a round where it has already fooled her.
+pub fn WatchList.record_pass(edit self, nestings: [Nesting], round: Int) {
+  for edit trap in @traps {
+    if trap.is_cleared() or trap.scored_in == round or not nestings.has(trap.nesting) { continue }
+    trap.passes += 1
+    trap.scored_in = round
+  }
+}
+
+// Chooses the nesting to build this round's rule around, which is the one that has waited longest.
+pub fn WatchList.deal(edit self, round: Int) -> Nesting? {
+  claim (result is none) == (old @traps).all(trap => trap.is_cleared())
+  claim if result is some(nesting) { (old self).is_due(nesting) }
+
+  next = try @traps.filter(trap => not trap.is_cleared()).min_by(trap => trap.dealt_in)
+  for edit trap in @traps {
+    if trap.nesting == next.nesting { trap.dealt_in = round }
+  }
+
+  next.nesting
+}
