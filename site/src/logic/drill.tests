@@ -1,0 +1,82 @@
+import ./helpers { pair_of, rule_of }
+import ./pairs { Pair, find_pair }
+
+fn drill_on(rule: Str, seed: u32 = 1) -> Drill {
+  Drill { seed, exercise: Exercise { system: :oil, round: Round(rule_of(rule), 3, []) } }
+}
+
+fn try_pair(edit drill: Drill, pair: Pair) {
+  drill.exercise.bench = pair
+  drill.run()
+}
+
+fn finish_round(edit drill: Drill) {
+  round = copy drill.exercise.round
+  for question in round.questions {
+    try_pair(
+      edit drill,
+      find_pair(round.rule, round.count, question.condition) else panic("no pair"),
+    )
+  }
+}
+
+test "the course has two rounds to a stage, and then goes on for ever" (seed: u32) {
+  set_time_limit(2m)
+  var drill = Drill(seed), seen = List<Text>(), asked = 0
+  for _ in 0..14 {
+    round = copy drill.exercise.round
+    seen.push(drill.stage.name + if round.inherited.is_empty() { "" } else { "*" })
+    asked += round.questions.size
+    finish_round(edit drill)
+    drill.next_round()
+    expect drill.exercise.round.rule != round.rule
+  }
+
+  // A star marks a round with a colleague's test set.
+  expect seen[..8].join(" ") == "idle idle taxi taxi climb climb handover* handover*"
+  expect seen[8..].join(" ") == "crosswind crosswind cruise cruise* cruise cruise*"
+  expect drill.points == asked and drill.first_tries == asked
+}
+
+test "the nesting that fooled her is asked about in the next two rules" (seed: u32, stage: Stage) {
+  set_time_limit(2m)
+  var drill = drill_on("(A or B) and not C", seed: seed)
+  try_pair(edit drill, pair_of("FFT", "TFT"))
+  fooled_by = nestings_around(rule_of("(A or B) and not C"), 0)[1]
+  finish_round(edit drill)
+  expect drill.points == 3 and drill.first_tries == 2
+
+  for _ in 0..2 {
+    drill.start_round(stage)
+    round = copy drill.exercise.round
+    expect drill.exercise.returning == fooled_by
+    expect round.questions.any(
+      question => nestings_around(round.rule, question.condition).has(fooled_by)
+    )
+    finish_round(edit drill)
+  }
+
+  drill.start_round(stage)
+  expect drill.exercise.returning is none
+}
+
+test "running a pair twice counts once" {
+  var drill = drill_on("A and (B or C)")
+  for _ in 0..2 { try_pair(edit drill, pair_of("FFF", "TFF")) }
+  for _ in 0..2 { try_pair(edit drill, pair_of("FTF", "TTF")) }
+  expect drill.points == 1 and drill.watch_list.traps.map(trap => trap.misses) == [1]
+}
+
+test "experiments on a condition that's been shown change nothing" {
+  var drill = drill_on("A and (B or C)")
+  try_pair(edit drill, pair_of("FTF", "TTF"))
+  try_pair(edit drill, pair_of("FFF", "TFF"))
+  try_pair(edit drill, pair_of("FFT", "TFT"))
+  expect drill.points == 1 and drill.watch_list.traps.is_empty()
+}
+
+test "an unfinished round has no next round" {
+  var drill = drill_on("A and (B or C)")
+  drill.next_round()
+  expect drill == drill_on("A and (B or C)")
+}
