@@ -1,4 +1,5 @@
 // The whole drill: it deals exercises, keeps the score, and learns from the trainee's misses.
+import json { Json }
 import random
 import ./cases { Case, Condition }
 import ./colleague { unfinished_set }
@@ -22,6 +23,8 @@ pub data Drill {
   points: Int = 0,
   first_tries: Int = 0,
 }
+
+pub Drill is Json
 
 pub fn Drill.new(seed: u32) -> Drill { Drill { seed, exercise: deal(seed, 1, :idle, 0, none) } }
 

@@ -1,4 +1,5 @@
 // One rule, the conditions that are asked about it, and the credit for showing them.
+import json { Json }
 import ./cases { Case, Condition, ConditionCount }
 import ./pairs { Pair, Verdict, find_pair, find_pair_among, isolates, judge }
 import ./rule { Rule }
@@ -19,6 +20,8 @@ pub type Round {
   claim every question in @questions {
     if question.answer is some(pair) { isolates(@rule, pair, question.condition) }
   }
+
+pub Round is Json
 
 spec fn has_pair(rule: Rule, count: ConditionCount, condition: Condition) -> Bool {
   any pair: Pair { pair.fits(count) and isolates(rule, pair, condition) }

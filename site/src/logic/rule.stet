@@ -1,5 +1,6 @@
 // A rule joins conditions with and, or and not.
-import ./cases { Case, Condition }
+import scan { Scanner }
+import ./cases { Case, Condition, letter, max_conditions }
 
 // One input with the `deciding` value settles a gate's output, whatever its other inputs are.
 pub table Gate | word: Str | deciding: Bool {
@@ -57,3 +58,54 @@ pub fn Rule.repeats(self, condition: Condition) -> Bool {
 // Names a part of a rule by the position to take at each level, from the outside in. What's under a
 // `not` has position 0.
 pub type Place = List<Int>
+
+// As in "A and not (B or C)".
+pub fn Rule.notation(self) -> Text {
+  match self {
+    :input(condition) => letter(condition)
+    :negation(inner) => "not {inner.bracketed()}"
+    :group(gate, parts) => parts.map(part => part.bracketed()).join(" {gate.word} ")
+  }
+}
+
+// The rule as it's written inside another.
+pub fn Rule.bracketed(self) -> Text {
+  if self is :group(_, _) { "({@notation()})" } else { @notation() }
+}
+
+// A rule is saved in its notation.
+pub Rule is Shown {
+  fn text(self) -> Text { @notation() }
+}
+
+pub Rule is FromText {
+  fn read(text: Str) -> Rule? {
+    var input = scan.new(text)
+    rule = read_group(edit input) catch _ { return none }
+    if input.remaining() == 0 { rule } else { none }
+  }
+}
+
+fn read_group(edit input: Scanner) -> Rule {
+  var parts: List<Rule> = [read_part(edit input)]
+  for gate in Gate.all {
+    while input.eat_token(gate.word) { parts.push(read_part(edit input)) }
+    if parts.size > 1 { return :group(gate, parts) }
+  }
+
+  parts[0]
+}
+
+fn read_part(edit input: Scanner) -> Rule {
+  max_depth 50
+
+  if input.eat_token("not") { return :negation(read_part(edit input)) }
+  for condition in 0..max_conditions {
+    if input.eat_token(letter(condition)) { return :input(condition) }
+  }
+
+  input.expect_token("(")
+  inner = read_group(edit input)
+  input.expect_token(")")
+  inner
+}

@@ -1,0 +1,36 @@
+// Steps that the page tests share.
+import json
+import test_tabs { BrowserTab, open_blank_tab }
+import ./logic/cases { letter }
+import ./logic/drill { Drill }
+import ./logic/exercise { Exercise }
+import ./logic/helpers { case_of, rule_of }
+import ./logic/round { Round }
+
+// Opens the page on a rule of the test's choosing, as if it had been saved.
+pub fn open_on(text: Str, inherited: List<Text> = []) -> BrowserTab {
+  rule = rule_of(text)
+  round = Round(rule, Set.of(rule.inputs()).size, inherited.map(case => case_of(case)))
+  tab = open_blank_tab()
+  tab.store(:local, "drill", json.encode(Drill {
+    seed: 7,
+    exercise: Exercise { system: :ignition, round },
+  }))
+
+  tab.visit("/")
+  tab
+}
+
+// Moves the switches of case 1 or 2 until they read as `values`, such as "TFT".
+pub fn set_case(tab: BrowserTab, number: Int, values: Str) {
+  for condition, value in values.bytes {
+    name = "{letter(condition)} in case {number}"
+    if tab.is_checked(name) != (value == 'T') { tab.click(name) }
+  }
+}
+
+pub fn run_pair(tab: BrowserTab, first: Str, second: Str) {
+  set_case(tab, 1, first)
+  set_case(tab, 2, second)
+  tab.click("Run both cases")
+}

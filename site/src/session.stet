@@ -1,0 +1,32 @@
+// The page's state. It's all in one saved value, so a reload or a second tab shows the same drill.
+import storage
+import ./logic/cases { Condition }
+import ./logic/drill { Drill }
+import ./logic/exercise { Switched }
+
+var first_seed = new_seed()
+live saved = storage.slot("drill", Drill(@first_seed))
+
+pub live drill = @saved.value
+pub live exercise = @drill.exercise
+pub live round = @exercise.round
+
+fn new_seed() -> u32 { u32(Random.below(1 << 32)) }
+
+pub fn flip(condition: Condition, which: Switched) {
+  @saved.change(it => it.exercise.flip(condition, which))
+}
+
+pub fn run() { @saved.change(it => it.run()) }
+
+pub fn turn_to(condition: Condition) { @saved.change(it => it.exercise.turn_to(condition)) }
+
+// Goes on to the next condition, or to the next rule if none is left.
+pub fn go_on() {
+  if @round.is_open(@exercise.focus) { return }
+  if @round.first_open() is some(next) {
+    turn_to(next)
+  } else {
+    @saved.change(it => it.next_round())
+  }
+}

@@ -1,0 +1,38 @@
+// A rule, written out with its conditions' names.
+import ../logic/cases { Condition, letter }
+import ../logic/rule { Rule }
+import ../session
+
+pub view Letter(condition: Condition) {
+  <b class="letter">{letter(condition)}</b>
+}
+
+pub view Formula() {
+  <p class="formula"><Part part={session.round.rule} place={[]}/></p>
+}
+
+view Part(part: Rule, place: List<Int>) {
+  <span class="part" class.bracketed={part is :group(_, _) and not place.is_empty()}>
+    match part {
+      :input(condition) => {
+        <span class="term" class.tested={condition == session.exercise.focus}>
+          <Letter condition={condition}/>
+          " "
+          {session.exercise.system.name_of(condition)}
+        </span>
+      }
+      :negation(inner) => {
+        <span class="operator">"not "</span>
+        <Part part={inner} place={place + [0]}/>
+      }
+      :group(gate, inputs) => {
+        if not place.is_empty() { <span class="bracket">"("</span> }
+        for i, input in inputs key i {
+          if i > 0 { <span class="operator">" {gate.word} "</span> }
+          <Part part={input} place={place + [i]}/>
+        }
+        if not place.is_empty() { <span class="bracket">")"</span> }
+      }
+    }
+  </span>
+}
