@@ -7,11 +7,17 @@
   --mono: ui-monospace, "SF Mono", Menlo, Consolas, "DejaVu Sans Mono", monospace;
   --panel: #111b26;
   --tested: #ffb638;
-  --masking: light-dark(#c4283c, #ff7d8a);
-  --passed: light-dark(#13774a, #4fdc9a);
+  --masking: #c4283c;
+  --passed: #13774a;
 }
 
-body { background: light-dark(#edf0f3, #080d13) }
+.dark { --masking: #ff7d8a; --passed: #4fdc9a }
+body { background: #edf0f3 }
+
+@media (prefers-color-scheme: dark) {
+  :root { --masking: #ff7d8a; --passed: #4fdc9a }
+  body { background: #080d13 }
+}
 
 .paper {
   display: grid;
@@ -40,11 +46,12 @@ body { background: light-dark(#edf0f3, #080d13) }
   width: 1.65em;
   height: 1.65em;
   border-radius: 6px;
-  background: light-dark(#dde3ea, #33424f);
+  background: color-mix(in srgb, var(--foreground) 14%, transparent);
   font: 700 0.9em/1 var(--mono);
 }
 
 .tested .letter { background: var(--tested); color: #241700 }
+.culprit .letter { background: var(--masking); color: var(--card) }
 
 @media (prefers-reduced-motion: reduce) {
   * { animation: none !important; transition: none !important }

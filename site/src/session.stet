@@ -3,6 +3,7 @@ import storage
 import ./logic/cases { Condition }
 import ./logic/drill { Drill }
 import ./logic/exercise { Switched }
+import ./logic/masking { causes }
 
 var first_seed = new_seed()
 live saved = storage.slot("drill", Drill(@first_seed))
@@ -10,6 +11,11 @@ live saved = storage.slot("drill", Drill(@first_seed))
 pub live drill = @saved.value
 pub live exercise = @drill.exercise
 pub live round = @exercise.round
+pub live current_run = @exercise.current_run()
+
+// Where the run on the bench was masked, and the conditions that are to blame.
+pub live masks = @current_run?.masks(@round.rule) else []
+pub live culprits = @masks.flat_map(mask => causes(mask.other, @exercise.bench.first))
 
 fn new_seed() -> u32 { u32(Random.below(1 << 32)) }
 

@@ -1,14 +1,20 @@
 // A round as it stands on the test bench: the switches, the condition in hand and the last run.
 import ./cases { Condition }
+import ./masking { Meeting }
 import ./nesting { Nesting }
 import ./pairs { Pair, Verdict }
 import ./round { Round }
+import ./rule { Rule }
 import ./systems { System }
 
 pub type Switched = first | second | both
 
 // `was_open` says whether the verdict is about a condition that still had to be shown.
 pub data Run { pair: Pair, verdict: Verdict, was_open: Bool }
+
+pub fn Run.masks(self, rule: Rule) -> List<Meeting> {
+  if @verdict is :same_outcome(condition) { masking.masks(rule, @pair, condition) } else { [] }
+}
 
 // `returning` is the nesting that the rule was built around. `stumbled` has the conditions that can
 // no longer be shown at the first try.

@@ -3,6 +3,7 @@ import icons { Icon }
 import ../logic/cases { letter }
 import ../session
 import ./formula { Letter }
+import ./report { Report }
 import ./switches { Switches }
 
 pub view Bench() {
@@ -14,6 +15,7 @@ pub view Bench() {
       <Questions/>
     </header>
     <div class="rig"><Switches/></div>
+    <Report/>
     <footer>
       <button class.primary={session.round.is_open(@focus)} on.click={session.run()}>
         <Icon name={icons.play}/>"Run both cases"

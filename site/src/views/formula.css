@@ -22,3 +22,4 @@
 }
 
 .term.tested { border-color: var(--tested); box-shadow: 0 0 0 1px var(--tested) }
+.masking { background: color-mix(in srgb, var(--masking) 12%, transparent); box-shadow: 0 0 0 2px var(--masking) }

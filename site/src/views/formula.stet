@@ -12,10 +12,18 @@ pub view Formula() {
 }
 
 view Part(part: Rule, place: List<Int>) {
-  <span class="part" class.bracketed={part is :group(_, _) and not place.is_empty()}>
+  <span
+    class="part"
+    class.bracketed={part is :group(_, _) and not place.is_empty()}
+    class.masking={session.masks.any(mask => mask.other_place == place)}
+  >
     match part {
       :input(condition) => {
-        <span class="term" class.tested={condition == session.exercise.focus}>
+        <span
+          class="term"
+          class.tested={condition == session.exercise.focus}
+          class.culprit={session.culprits.has(condition)}
+        >
           <Letter condition={condition}/>
           " "
           {session.exercise.system.name_of(condition)}

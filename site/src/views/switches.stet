@@ -30,6 +30,7 @@ view SwitchRow(condition: Condition) {
   <div
     class="switch-row"
     class.tested={condition == session.exercise.focus}
+    class.culprit={session.culprits.has(condition)}
     class.differs={@bench.differs_in(condition)}
   >
     <span class="name">

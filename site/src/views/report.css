@@ -1,0 +1,19 @@
+.report {
+  --tone: #9fb1c5;
+  display: grid;
+  grid-template-columns: auto 1fr;
+  align-items: center;
+  gap: 0.8rem;
+  min-height: 4.4rem;
+  padding: 0.6rem 1rem;
+  border-radius: 10px;
+  background: color-mix(in srgb, var(--tone) 12%, transparent);
+  color: var(--tone);
+}
+
+.report :global(svg) { width: 1.4rem; height: 1.4rem }
+.report p { margin: 0; color: var(--foreground); font-size: 0.9rem }
+.report-passed { --tone: var(--passed) }
+.report-masked { --tone: var(--masking) }
+.report-invalid { --tone: var(--tested) }
+.stale { --tone: #9fb1c5 }

@@ -1,0 +1,54 @@
+import test_tabs { css }
+import ../page_helpers { open_on, run_pair }
+
+with test_tabs
+
+fn report_on(rule: Str, first: Str, second: Str) -> List<Text> {
+  tab = open_on(rule)
+  run_pair(tab, first, second)
+  tab.texts(css(".report strong, .report p"))
+}
+
+test "a mask is named, and highlighted in the rule and on the switches until one moves" {
+  tab = open_on("A or ((B or C) and D)")
+  run_pair(tab, "FFTT", "TFTT")
+  expect tab.is_visible("C and D masked A")
+  expect tab.texts(css(".formula .masking .letter")) == ["B", "C", "D"]
+  expect tab.texts(css(".switches .culprit .letter")) == ["C", "D"]
+  tab.click("Flip D in both cases")
+  expect tab.is_visible("Last run: C and D masked A")
+  expect tab.count(css(".masking, .culprit")) == 0
+}
+
+test "each mask is explained" {
+  expect report_on("A and (B or not C)", "FFF", "FTF") == [
+    "C masked B",
+    "The outcome stayed false: not C is true in both cases, which holds the “or” at true whatever B does. It’s also masked at an “and”, where A is false.",
+  ]
+}
+
+test "a condition that cancels itself out isn't blamed on another" {
+  expect report_on("(A and B) or (not A and C)", "FTT", "TTT")[0] == "A cancelled itself out"
+}
+
+test "a pair with no difference, or several, is refused with the reason" {
+  expect report_on("A and B", "TF", "TF")[0] == "The two cases are the same"
+  expect report_on("A and B and C", "FFF", "TTT") == [
+    "A, B and C differ",
+    "The outcome changed, but there’s no telling which of them changed it. A pair needs exactly one condition to differ.",
+  ]
+  expect report_on("A and B", "TF", "FT")[1].starts_with("The outcome stayed false.")
+}
+
+test "a valid pair for another open condition earns its point, once" {
+  tab = open_on("A and not B")
+  run_pair(tab, "TF", "TT")
+  expect tab.is_visible(
+    "Only B differs, and the outcome went from true to false. That’s one point."
+  )
+  run_pair(tab, "TT", "TF")
+  expect tab.is_visible(
+    "Only B differs, and the outcome went from false to true. B already has a pair."
+  )
+  expect tab.is_visible("1 point") and tab.is_visible("Show that A matters by itself")
+}
