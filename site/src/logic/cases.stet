@@ -15,6 +15,10 @@ const letters: List<Text> = ["A", "B", "C", "D", "E", "F"]
 
 pub fn letter(condition: Condition) -> Text { letters[condition] }
 
+pub fn initial(value: Bool) -> Text {
+  if value { "T" } else { "F" }
+}
+
 pub fn conditions(count: ConditionCount) -> List<Condition> {
   claim result.size == count and every i in 0..count { result[i] == i }
 

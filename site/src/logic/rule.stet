@@ -49,6 +49,15 @@ pub fn Rule.inputs(self) -> List<Condition> {
   }
 }
 
+// The most operators that lie between any condition and the outcome.
+pub fn Rule.depth(self) -> Int {
+  match self {
+    :input(_) => 0
+    :negation(inner) => inner.depth() + 1
+    :group(_, parts) => (parts.map(part => part.depth()).max() else 0) + 1
+  }
+}
+
 pub fn Rule.uses(self, condition: Condition) -> Bool { @inputs().has(condition) }
 
 pub fn Rule.repeats(self, condition: Condition) -> Bool {

@@ -5,6 +5,9 @@ import ./nesting { Nesting, Operand, nestings_around }
 import ./pairs { find_pair }
 import ./rule { Gate, Rule }
 
+// A deeper rule is hard to read, and its diagram has no room for labels.
+const max_rule_depth = 6
+
 pub type Negations = nowhere | on_conditions | anywhere
 
 // It takes three conditions to nest one gate in another.
@@ -50,7 +53,8 @@ pub fn Written.isolable(self) -> List<Condition> {
 }
 
 fn Written.is_worth_asking(self, style: Style, nesting: Nesting?) -> Bool {
-  if @isolable().size < @count - 1 or has_part(@rule, is_stutter) { return false }
+  if @rule.depth() > max_rule_depth or has_part(@rule, is_stutter) { return false }
+  if @isolable().size < @count - 1 { return false }
   if nesting is some(core) { return not @conditions_in(core).is_empty() }
 
   has_both_gates = has_part(@rule, part => part is :group(:all_of, _))

@@ -4,6 +4,7 @@ import ../logic/cases { letter }
 import ../session
 import ./formula { Letter }
 import ./report { Report }
+import ./schematic { Schematic }
 import ./switches { Switches }
 
 pub view Bench() {
@@ -14,7 +15,7 @@ pub view Bench() {
       <h3 class="tested">"Show that " <Letter condition={@focus}/> " matters by itself"</h3>
       <Questions/>
     </header>
-    <div class="rig"><Switches/></div>
+    <div class="rig"><Switches/><Schematic/></div>
     <Report/>
     <footer>
       <button class.primary={session.round.is_open(@focus)} on.click={session.run()}>

@@ -1,6 +1,6 @@
 // The switches that set the two test cases.
 import icons { Icon }
-import ../logic/cases { Case, Condition, letter }
+import ../logic/cases { Case, Condition, initial, letter }
 import ../session
 import ./formula { Letter }
 
@@ -66,8 +66,6 @@ view Switch(condition: Condition, case: Case, number: Int, on.flip) {
     aria-label="{letter(condition)} in case {number}"
     on.click={on.flip()}
   >
-    <span class="knob">
-      if case.is_on(condition) { "T" } else { "F" }
-    </span>
+    <span class="knob">{initial(case.is_on(condition))}</span>
   </button>
 }
