@@ -33,3 +33,11 @@ test "a reload keeps the rule and the switches" {
   tab.reload()
   expect tab.texts(css(".formula")) == rule and tab.is_checked("B in case 2")
 }
+
+test "the bench turns to whichever open condition was tried" {
+  tab = open_on("A and B")
+  run_pair(tab, "FF", "FT")
+  expect tab.is_visible("A masked B") and tab.is_visible("Show that B matters by itself")
+  tab.click("Work on A")
+  expect tab.is_visible("Show that A matters by itself") and not tab.is_visible("A masked B")
+}

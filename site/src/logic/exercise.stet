@@ -59,6 +59,7 @@ pub fn Exercise.run(edit self) -> Run? {
   differences = @bench.differences()
   tried = if differences is [only] { only } else { @focus }
   was_open = @round.is_open(tried)
+  if was_open { @focus = tried }
   verdict = @round.submit(@bench)
   if verdict is not :counts(_) { @stumbled.add(tried) }
   @last_run = Run { pair: @bench, verdict, was_open }

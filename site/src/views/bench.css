@@ -34,7 +34,7 @@ h3 { margin: 0; font-size: 1.15rem }
 .question[aria-pressed="true"] { border-color: var(--tested); color: var(--tested) }
 .shown { border-color: transparent; background: color-mix(in srgb, var(--passed) 18%, transparent); color: var(--passed) }
 
-.rig { display: grid; grid-template-columns: minmax(0, 1fr) 500px; align-items: end }
+.rig { display: grid; grid-template-columns: minmax(0, 1fr) 500px; align-items: end; gap: 0.5rem }
 
 @media (max-width: 900px) {
   .bench { padding: 1rem 0.6rem }
