@@ -2,6 +2,7 @@ import icons { Icon }
 import ./session
 import ./views/bench { Bench }
 import ./views/formula { Formula }
+import ./views/test_set { TestSet }
 
 view Page() {
   <div class="page">
@@ -16,6 +17,9 @@ view Page() {
       <RuleCard/>
       <Bench/>
     </main>
+    <aside>
+      <TestSet key={session.drill.round_number}/>
+    </aside>
   </div>
 }
 

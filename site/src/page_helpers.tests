@@ -1,6 +1,6 @@
 // Steps that the page tests share.
 import json
-import test_tabs { BrowserTab, open_blank_tab }
+import test_tabs { BrowserTab, css, open_blank_tab }
 import ./logic/cases { letter }
 import ./logic/drill { Drill }
 import ./logic/exercise { Exercise }
@@ -33,4 +33,12 @@ pub fn run_pair(tab: BrowserTab, first: Str, second: Str) {
   set_case(tab, 1, first)
   set_case(tab, 2, second)
   tab.click("Run both cases")
+}
+
+// The rows of a table of cases, without spaces: its number, its switches, its outcome and its
+// letters.
+pub fn rows_of(tab: BrowserTab, container: Str) -> List<Text> {
+  tab.texts(css("{container} tbody tr"))
+    .map(row => row.replace(" ", ""))
+    .filter(row => not row.is_empty())
 }

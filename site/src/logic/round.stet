@@ -1,6 +1,6 @@
 // One rule, the conditions that are asked about it, and the credit for showing them.
 import json { Json }
-import ./cases { Case, Condition, ConditionCount }
+import ./cases { Case, Condition, ConditionCount, conditions }
 import ./pairs { Pair, Verdict, find_pair, find_pair_among, isolates, judge }
 import ./rule { Rule }
 
@@ -96,4 +96,17 @@ pub fn Round.standing(self, condition: Condition) -> Standing {
   }
 
   :inherited(find_pair_among(@inherited, @rule, condition) else return :impossible)
+}
+
+// The conditions whose pairs in the test set have this case as one half.
+pub fn Round.shown_by(self, case: Case) -> List<Condition> {
+  conditions(@count).filter(condition => match @standing(condition) {
+    :answered(pair) | :inherited(pair) => case == pair.first or case == pair.second
+    :open | :impossible => false
+  })
+}
+
+// The conditions that would change this case's outcome if they alone were flipped.
+pub fn Round.could_show(self, case: Case) -> List<Condition> {
+  conditions(@count).filter(condition => judge(@rule, Pair.flipping(case, condition)) is :counts(_))
 }

@@ -1,0 +1,18 @@
+.case-table { max-height: 30rem }
+.case-table :global(:is(th, td)) { height: auto; min-width: 0; padding: 0.3rem 0.15rem; text-align: center }
+.case-table :global(.letter) { margin-inline: 1px; background: color-mix(in srgb, var(--passed) 16%, transparent); color: var(--passed); font-size: 0.7rem }
+.case-number { display: inline-flex; align-items: center; gap: 0.25rem; color: var(--muted-foreground) }
+
+.value {
+  display: inline-grid;
+  place-items: center;
+  width: 1.35rem;
+  height: 1.35rem;
+  border-radius: 5px;
+  color: var(--muted-foreground);
+  font: 700 0.8rem var(--mono);
+}
+
+.on { background: color-mix(in srgb, #2b95dd 24%, transparent); color: var(--foreground) }
+.outcome { border-radius: 50%; box-shadow: inset 0 0 0 1px var(--muted-foreground) }
+.outcome.on { background: #1c6ea4; box-shadow: none; color: white }

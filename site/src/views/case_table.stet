@@ -1,0 +1,47 @@
+// A table of test cases, with each one's outcome and the conditions that it helps to show.
+import fields
+import extra/data_table
+import ../logic/cases { Case, Condition, conditions, initial, letter }
+import ../session
+import ./formula { Letter }
+
+data Line { number: Int }
+Line is fields.Fields
+
+// `shows` has the conditions for each case. `actions` draws any buttons beside a case's number.
+pub view CaseTable(
+  label: Str,
+  cases: List<Case>,
+  shows: List<List<Condition>>,
+  actions: view(Int, Case),
+) {
+  live shown_conditions = conditions(session.round.count)
+  live columns = [plain_column("number", "#")]
+    + @shown_conditions.map(condition => plain_column(letter(condition), letter(condition)))
+    + [plain_column("outcome", "Out"), plain_column("shows", "Shows")]
+  live lines = List.filled_by(cases.size, i => Line { number: i + 1 })
+  live table = data_table.table(@lines, line => "{line.number}", @columns, is_paged: false)
+
+  <data_table.Table table={@table} label={label} cards={false} class="case-table">
+    view cell(line, field) {
+      case = cases.get(line.number - 1) else return
+      match field {
+        "number" => <span class="case-number">"{line.number}" actions(line.number, case)</span>
+        "outcome" => <Value is_on={session.round.rule.outcome(case)} class="outcome"/>
+        "shows" => {
+          for condition in shows.get(line.number - 1) else [] { <Letter condition={condition}/> }
+        }
+        else => {
+          condition = @shown_conditions.first_where(it => letter(it) == field) else return
+          <Value is_on={case.is_on(condition)}/>
+        }
+      }
+    }
+  </data_table.Table>
+}
+
+fn plain_column(field: Str, label: Str) -> data_table.Column {
+  data_table.column(field, label, has_data: false)
+}
+
+view Value(is_on: Bool, ...span) {<span class="value" class.on={is_on} ...>{initial(is_on)}</span>}

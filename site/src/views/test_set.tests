@@ -1,0 +1,19 @@
+import test_tabs
+import ../page_helpers { open_on, rows_of, run_pair }
+
+with test_tabs
+
+test "the set gathers the pairs that count, and lists a shared case once" {
+  tab = open_on("A and not B")
+  run_pair(tab, "FT", "TT")
+  expect rows_of(tab, ".test-set").is_empty()
+  run_pair(tab, "FF", "TF")
+  expect rows_of(tab, ".test-set") == ["1FFFA", "2TFTA"]
+  expect not tab.is_visible("See every valid pair")
+  run_pair(tab, "TF", "TT")
+  expect rows_of(tab, ".test-set") == ["1FFFA", "2TFTAB", "3TTFB"]
+  expect tab.is_visible("The set is complete, with 3 cases.")
+
+  tab.click("See every valid pair")
+  expect rows_of(tab, "dialog") == ["1FFFA", "2TFTAB", "3FTF", "4TTFB"]
+}
