@@ -15,7 +15,6 @@ main, aside { display: grid; grid-template-columns: minmax(0, 1fr); gap: 1rem }
 h1 { display: flex; align-items: center; gap: 0.5rem; margin: 0; font-size: 1.5rem; letter-spacing: -0.02em }
 .score { display: grid; margin: 0 0 0 auto; line-height: 1.25; text-align: end }
 .score small { color: var(--muted-foreground) }
-.paper .decision { font-size: 1.4rem }
 
 @media (max-width: 1240px) {
   .page { grid-template-columns: minmax(0, 1fr); max-width: 940px }

@@ -1,7 +1,8 @@
 import icons { Icon }
 import ./session
 import ./views/bench { Bench }
-import ./views/formula { Formula }
+import ./views/handover { Handover }
+import ./views/rule_card { RuleCard }
 import ./views/test_set { TestSet }
 
 view Page() {
@@ -15,22 +16,10 @@ view Page() {
     </header>
     <main>
       <RuleCard/>
-      <Bench/>
+      if session.exercise.phase is :testing { <Bench/> } else { <Handover/> }
     </main>
     <aside>
-      <TestSet key={session.drill.round_number}/>
+      if session.exercise.phase is :testing { <TestSet key={session.drill.round_number}/> }
     </aside>
   </div>
-}
-
-view RuleCard() {
-  live system = session.exercise.system
-
-  <section class="paper" aria-label="The rule">
-    <hgroup>
-      <p class="eyebrow">"Rule {session.drill.round_number} · {@system.title}"</p>
-      <h2 class="decision">"{@system.decision} when"</h2>
-    </hgroup>
-    <Formula/>
-  </section>
 }

@@ -12,10 +12,7 @@ pub fn open_on(text: Str, inherited: List<Text> = []) -> BrowserTab {
   rule = rule_of(text)
   round = Round(rule, Set.of(rule.inputs()).size, inherited.map(case => case_of(case)))
   tab = open_blank_tab()
-  tab.store(:local, "drill", json.encode(Drill {
-    seed: 7,
-    exercise: Exercise { system: :ignition, round },
-  }))
+  tab.store(:local, "drill", json.encode(Drill { seed: 7, exercise: Exercise(:ignition, round) }))
 
   tab.visit("/")
   tab

@@ -1,6 +1,7 @@
 // The page's state. It's all in one saved value, so a reload or a second tab shows the same drill.
 import storage
-import ./logic/cases { Condition }
+import ./logic/cases { Case, Condition }
+import ./logic/colleague { colleague_in }
 import ./logic/drill { Drill }
 import ./logic/exercise { Switched }
 import ./logic/masking { causes }
@@ -11,6 +12,7 @@ live saved = storage.slot("drill", Drill(@first_seed))
 pub live drill = @saved.value
 pub live exercise = @drill.exercise
 pub live round = @exercise.round
+pub live author = colleague_in(@drill.round_number)
 pub live current_run = @exercise.current_run()
 
 // Where the run on the bench was masked, and the conditions that are to blame.
@@ -27,12 +29,12 @@ pub fn run() { @saved.change(it => it.run()) }
 
 pub fn turn_to(condition: Condition) { @saved.change(it => it.exercise.turn_to(condition)) }
 
-// Goes on to the next condition, or to the next rule if none is left.
-pub fn go_on() {
-  if @round.is_open(@exercise.focus) { return }
-  if @round.first_open() is some(next) {
-    turn_to(next)
-  } else {
-    @saved.change(it => it.next_round())
-  }
+pub fn start_from(case: Case) { @saved.change(it => it.exercise.start_from(case)) }
+
+pub fn suspect(condition: Condition, is_suspected: Bool) {
+  @saved.change(it => it.exercise.suspect(condition, is_suspected))
 }
+
+pub fn check_review() { @saved.change(it => it.exercise.check_review()) }
+
+pub fn go_on() { @saved.change(it => it.go_on()) }

@@ -5,6 +5,9 @@ import ./pairs { Pair, find_pair_among, judge }
 import ./writer { Written }
 
 const gap_count = 2
+const names: List<Text> = ["Priya", "Tomás", "Ingrid", "Kwame", "Mei"]
+
+pub fn colleague_in(round_number: Int) -> Text { names[round_number.floor_mod(names.size)] }
 
 // The set has no pair for `left_out`, nor for one other condition. Its author tried those too, and
 // was masked, so the gaps can't be found just by looking for a switch that never moves.

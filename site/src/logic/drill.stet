@@ -57,8 +57,15 @@ pub fn Drill.next_stage(self) -> Stage {
   if @finished_in(@stage) % rounds_per_stage == 0 { @stage.next() } else { @stage }
 }
 
-pub fn Drill.next_round(edit self) {
-  if @exercise.round.is_finished() { @start_round(@next_stage()) }
+// Goes on from a checked review to the bench, or from a success to the next condition or rule.
+pub fn Drill.go_on(edit self) {
+  if @exercise.phase is :reviewed { @exercise.phase = :testing }
+  if @exercise.round.is_open(@exercise.focus) { return }
+  if @exercise.round.first_open() is some(next) {
+    @exercise.turn_to(next)
+  } else {
+    @start_round(@next_stage())
+  }
 }
 
 pub fn Drill.start_round(edit self, stage: Stage) {
@@ -101,8 +108,6 @@ fn deal(
     inherited = unfinished_set(edit rng, written, left_out)
   }
 
-  round = Round(written.rule, written.count, inherited)
-  focus = round.first_open() else panic("a new round has something to ask")
   system = System.all[(seed + number).floor_mod(System.all.size)]
-  Exercise { system, round, returning, focus }
+  Exercise(system, Round(written.rule, written.count, inherited), returning: returning)
 }

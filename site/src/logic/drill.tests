@@ -2,7 +2,7 @@ import ./helpers { pair_of, rule_of }
 import ./pairs { Pair, find_pair }
 
 fn drill_on(rule: Str, seed: u32 = 1) -> Drill {
-  Drill { seed, exercise: Exercise { system: :oil, round: Round(rule_of(rule), 3, []) } }
+  Drill { seed, exercise: Exercise(:oil, Round(rule_of(rule), 3, [])) }
 }
 
 fn try_pair(edit drill: Drill, pair: Pair) {
@@ -28,7 +28,7 @@ test "the course has two rounds to a stage, and then goes on for ever" (seed: u3
     seen.push(drill.stage.name + if round.inherited.is_empty() { "" } else { "*" })
     asked += round.questions.size
     finish_round(edit drill)
-    drill.next_round()
+    drill.go_on()
     expect drill.exercise.round.rule != round.rule
   }
 
@@ -77,6 +77,6 @@ test "experiments on a condition that's been shown change nothing" {
 
 test "an unfinished round has no next round" {
   var drill = drill_on("A and (B or C)")
-  drill.next_round()
+  drill.go_on()
   expect drill == drill_on("A and (B or C)")
 }

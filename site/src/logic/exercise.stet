@@ -1,5 +1,5 @@
 // A round as it stands on the test bench: the switches, the condition in hand and the last run.
-import ./cases { Condition }
+import ./cases { Case, Condition }
 import ./masking { Meeting }
 import ./nesting { Nesting }
 import ./pairs { Pair, Verdict }
@@ -9,6 +9,9 @@ import ./systems { System }
 
 pub type Switched = first | second | both
 
+// A colleague's test set is reviewed for gaps before the testing begins.
+pub type Phase = reviewing | reviewed | testing
+
 // `was_open` says whether the verdict is about a condition that still had to be shown.
 pub data Run { pair: Pair, verdict: Verdict, was_open: Bool }
 
@@ -17,15 +20,37 @@ pub fn Run.masks(self, rule: Rule) -> List<Meeting> {
 }
 
 // `returning` is the nesting that the rule was built around. `stumbled` has the conditions that can
-// no longer be shown at the first try.
+// no longer be shown at the first try, and `suspects` has those that were ticked in a review.
 pub data Exercise {
   system: System,
   round: Round,
   returning: Nesting? = none,
-  focus: Condition = 0,
+  phase: Phase,
+  suspects: Set<Condition> = Set(),
+  focus: Condition,
   bench: Pair = Pair {},
   last_run: Run? = none,
   stumbled: Set<Condition> = Set(),
+}
+
+pub fn Exercise.new(system: System, take round: Round, returning: Nesting? = none) -> Exercise {
+  focus = round.first_open() else panic("a new round has something to ask")
+  phase: Phase = if round.inherited.is_empty() { :testing } else { :reviewing }
+  Exercise { system, round, returning, phase, focus }
+}
+
+pub fn Exercise.suspect(edit self, condition: Condition, is_suspected: Bool) {
+  if @phase is not :reviewing { return }
+  if is_suspected { @suspects.add(condition) } else { @suspects.swap_remove(condition) }
+}
+
+pub fn Exercise.check_review(edit self) {
+  if @phase is :reviewing { @phase = :reviewed }
+}
+
+pub fn Exercise.start_from(edit self, case: Case) {
+  @bench = Pair { first: case, second: case }
+  @leave_shown_condition()
 }
 
 // The last run, unless a switch has been moved since.
@@ -37,7 +62,11 @@ pub fn Exercise.flip(edit self, condition: Condition, which: Switched) {
   if which is not :second { @bench.first = @bench.first.flipped(condition) }
   if which is not :first { @bench.second = @bench.second.flipped(condition) }
 
-  // Moving a switch after a success is a start on the next condition.
+  @leave_shown_condition()
+}
+
+// Moving a switch after a success is a start on the next condition.
+fn Exercise.leave_shown_condition(edit self) {
   if not @round.is_open(@focus) and @round.first_open() is some(next) {
     @focus = next
     @last_run = none

@@ -1,4 +1,5 @@
 // The round's test set so far, and the truth table once the set is complete.
+import icons { Icon }
 import widgets/dialog
 import ../logic/cases { all_cases }
 import ../session
@@ -9,7 +10,13 @@ pub view TestSet() {
   live cases = session.round.test_set()
 
   <section class="paper test-set">
-    <h2>"Your test set"</h2>
+    <h2>
+      if session.round.inherited.is_empty() {
+        "Your test set"
+      } else {
+        "Complete {session.author}’s test set"
+      }
+    </h2>
     if @cases.is_empty() {
       <p class="muted">
         "Engine software has to be tested to show that each condition in a decision matters by itself. Each pair that shows one is added here."
@@ -19,7 +26,22 @@ pub view TestSet() {
         label="Test set"
         cases={@cases}
         shows={@cases.map(case => session.round.shown_by(case))}
-      />
+      >
+        view actions(number, case) {
+          <button
+            class="plain reuse"
+            aria-label="Start from case {number}"
+            on.click={session.start_from(case)}
+          >
+            <Icon name={icons.files}/>
+          </button>
+        }
+      </CaseTable>
+      if not session.round.is_finished() {
+        <p class="muted">
+          "To build on a case, copy it to the bench with the button by its number."
+        </p>
+      }
     }
     if session.round.is_finished() {
       <p class="success">"The set is complete, with {@cases.size} cases."</p>

@@ -1,0 +1,38 @@
+// What a review finds about each condition in a colleague's test set.
+import ./cases { Condition, letter }
+import ./feedback { listed }
+import ./masking { causes, masks }
+import ./pairs { Pair }
+import ./round { Round }
+
+pub fn finding(round: Round, condition: Condition) -> Text {
+  match round.standing(condition) {
+    :inherited(pair) | :answered(pair) => "Cases {numbers(round, pair)} show it."
+    :impossible => "No pair can show it, so it isn’t a gap."
+    :open => "It’s a gap. {why_unshown(round, condition)}"
+  }
+}
+
+fn why_unshown(round: Round, condition: Condition) -> Text {
+  name = letter(condition)
+  start = round.inherited.first_where(case => round.inherited.has(case.flipped(condition)))
+    else return "No two cases differ only in {name}."
+
+  attempt = Pair.flipping(start, condition)
+  reason = match masks(round.rule, attempt, condition).first() {
+    some(mask) => "{listed(causes(mask.other, start))} masked it"
+    none => "it cancelled itself out"
+  }
+
+  "Cases {numbers(round, attempt)} differ only in {name}, but {reason}."
+}
+
+// As in "2 and 5".
+fn numbers(round: Round, pair: Pair) -> Text {
+  var found = List<Text>()
+  for i, case in round.test_set() {
+    if case == pair.first or case == pair.second { found.push("{i + 1}") }
+  }
+
+  found.join(" and ")
+}

@@ -1,0 +1,24 @@
+// The round's rule, with anything that the trainee should know about it.
+import ../logic/cases { conditions, letter }
+import ../session
+import ./formula { Formula }
+
+pub view RuleCard() {
+  live system = session.exercise.system
+
+  <section class="paper" aria-label="The rule">
+    <header>
+      <hgroup>
+        <p class="eyebrow">"Rule {session.drill.round_number} · {@system.title}"</p>
+        <h2 class="decision">"{@system.decision} when"</h2>
+      </hgroup>
+    </header>
+    <Formula/>
+    for condition in conditions(session.round.count) {
+      if session.round.standing(condition) is not :impossible { continue }
+      <p class="impossible muted">
+        "{letter(condition)} can’t be shown, so you aren’t asked to. In no row of the truth table does flipping it change the outcome."
+      </p>
+    }
+  </section>
+}
