@@ -4,6 +4,7 @@ import ./views/bench { Bench }
 import ./views/handover { Handover }
 import ./views/rule_card { RuleCard }
 import ./views/test_set { TestSet }
+import ./views/traps { Traps }
 
 view Page() {
   <div class="page">
@@ -20,6 +21,7 @@ view Page() {
     </main>
     <aside>
       if session.exercise.phase is :testing { <TestSet key={session.drill.round_number}/> }
+      <Traps/>
     </aside>
   </div>
 }

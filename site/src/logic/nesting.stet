@@ -37,3 +37,17 @@ pub fn Operand.fewest_inputs(self) -> Int {
 }
 
 pub fn Nesting.fewest_inputs(self) -> Int { @tested.fewest_inputs() + @masker.fewest_inputs() }
+
+fn Operand.description(self) -> Text {
+  match (@gate, @is_negated) {
+    (none, false) => "a condition"
+    (none, true) => "a negated condition"
+    (some(gate), false) => "an “{gate.word}”"
+    (some(gate), true) => "a negated “{gate.word}”"
+  }
+}
+
+pub fn Nesting.description(self) -> Text {
+  outer = Operand { is_negated: @is_negated, gate: @gate }
+  "Inside {outer.description()}, {@masker.description()} masks {@tested.description()}."
+}

@@ -138,10 +138,3 @@ fn labeled(shape: Rule, edit labels: List<Condition>) -> Rule {
     :group(gate, parts) => :group(gate, parts.map(part => labeled(part, edit labels)))
   }
 }
-
-// The smallest rule that has the nesting. Its tested operand comes first, and its masker second.
-pub fn example_of(nesting: Nesting) -> Rule {
-  core = Rule.group(nesting.gate, [smallest(nesting.tested), smallest(nesting.masker)])
-  var labels = conditions(nesting.fewest_inputs())
-  labeled(negated_if(nesting.is_negated, core), edit labels)
-}

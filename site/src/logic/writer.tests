@@ -78,8 +78,4 @@ test "the easier styles keep `not` where they say" (seed: Int, count: RuleSize) 
   expect not has_part(negated, part => part is :negation(:group(_, _)))
 }
 
-test "a nesting's example has that nesting" (nesting: Nesting) {
-  expect nestings_around(example_of(nesting), 0).last() == nesting
-}
-
 expect is_stutter(rule_of("A or B or not A")) and not is_stutter(rule_of("A or (B and not A)"))

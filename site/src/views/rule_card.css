@@ -1,2 +1,3 @@
 header { display: flex; flex-wrap: wrap; align-items: start; justify-content: space-between; gap: 0.5rem }
 .paper .decision { font-size: 1.4rem }
+.returning { display: grid; padding: 0.35rem 0.75rem; border: 1px dashed var(--masking); border-radius: 10px }

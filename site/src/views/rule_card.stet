@@ -2,6 +2,7 @@
 import ../logic/cases { conditions, letter }
 import ../session
 import ./formula { Formula }
+import ./traps { Pattern }
 
 pub view RuleCard() {
   live system = session.exercise.system
@@ -12,6 +13,11 @@ pub view RuleCard() {
         <p class="eyebrow">"Rule {session.drill.round_number} · {@system.title}"</p>
         <h2 class="decision">"{@system.decision} when"</h2>
       </hgroup>
+      if session.exercise.returning is some(nesting) {
+        <p class="returning">
+          <span class="eyebrow">"Built around your miss"</span><Pattern nesting={nesting}/>
+        </p>
+      }
     </header>
     <Formula/>
     for condition in conditions(session.round.count) {

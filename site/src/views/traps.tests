@@ -1,0 +1,26 @@
+import test_tabs { css }
+import ../page_helpers { finish_round, open_on, run_pair }
+
+with test_tabs
+
+test "a nesting that fools her is listed, returns in two new rules, and is then cleared" {
+  set_time_limit(2m)
+  tab = open_on("(A or B) and not C")
+  run_pair(tab, "FFT", "TFT")
+  tab.click("Run both cases")
+  nesting = "Inside an “and”, a negated condition masks an “or”."
+  expect tab.name_of(css(".trap .pattern")) == nesting
+  expect tab.texts(css(".trap .pattern")) == ["( or ) and not"]
+  expect tab.texts(css(".trap .masker")) == ["not"]
+
+  for passes in 0..2 {
+    finish_round(tab)
+    expect tab.texts(css(".trap small")) == ["1 miss · {passes} of 2 clean passes"]
+    tab.click("Next rule")
+    expect tab.name_of(css(".returning .pattern")) == nesting
+  }
+
+  finish_round(tab)
+  tab.click("Next rule")
+  expect tab.is_visible("1 cleared") and tab.count(css(".returning")) == 0
+}
