@@ -5,6 +5,7 @@ import ./logic/colleague { colleague_in }
 import ./logic/drill { Drill }
 import ./logic/exercise { Switched }
 import ./logic/masking { causes }
+import ./logic/stages { Stage }
 
 var first_seed = new_seed()
 live saved = storage.slot("drill", Drill(@first_seed))
@@ -38,3 +39,5 @@ pub fn suspect(condition: Condition, is_suspected: Bool) {
 pub fn check_review() { @saved.change(it => it.exercise.check_review()) }
 
 pub fn go_on() { @saved.change(it => it.go_on()) }
+
+pub fn start_round(stage: Stage) { @saved.change(it => it.start_round(stage)) }

@@ -30,6 +30,10 @@ pub fn Drill.new(seed: u32) -> Drill { Drill { seed, exercise: deal(seed, 1, :id
 
 pub fn Drill.finished_in(self, stage: Stage) -> Int { @finished.get(stage) else 0 }
 
+pub fn Drill.is_course_complete(self) -> Bool {
+  Stage.all.all(stage => stage is :cruise or @finished_in(stage) >= rounds_per_stage)
+}
+
 // Runs the two cases that are on the bench.
 pub fn Drill.run(edit self) {
   run = @exercise.run() else return
