@@ -12,11 +12,11 @@
 }
 
 .dark { --masking: #ff7d8a; --passed: #4fdc9a }
-body { background: #edf0f3 }
+html, body { background: #edf0f3 }
 
 @media (prefers-color-scheme: dark) {
   :root { --masking: #ff7d8a; --passed: #4fdc9a }
-  body { background: #080d13 }
+  html, body { background: #080d13 }
 }
 
 .paper {
