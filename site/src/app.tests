@@ -41,3 +41,14 @@ test "the bench turns to whichever open condition was tried" {
   tab.click("Work on A")
   expect tab.is_visible("Show that A matters by itself") and not tab.is_visible("A masked B")
 }
+
+test "a hint costs no credit, but the pair isn't a first try" {
+  tab = open_on("(A or B) and not C")
+  tab.click("Hint")
+  expect tab.texts(css(".hint"))
+    == ["In both cases, keep “B” false, and “not C” true. Let only A differ."]
+  run_pair(tab, "FFF", "TFF")
+  expect tab.is_visible("1 point") and tab.is_visible("0 at the first try")
+  tab.click("Next condition")
+  expect tab.count(css(".hint")) == 0
+}

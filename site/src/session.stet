@@ -28,6 +28,8 @@ pub fn flip(condition: Condition, which: Switched) {
 
 pub fn run() { @saved.change(it => it.run()) }
 
+pub fn take_hint() { @saved.change(it => it.exercise.take_hint()) }
+
 pub fn turn_to(condition: Condition) { @saved.change(it => it.exercise.turn_to(condition)) }
 
 pub fn start_from(case: Case) { @saved.change(it => it.exercise.start_from(case)) }

@@ -31,6 +31,7 @@ pub data Exercise {
   bench: Pair = Pair {},
   last_run: Run? = none,
   stumbled: Set<Condition> = Set(),
+  hinted: Set<Condition> = Set(),
 }
 
 pub fn Exercise.new(system: System, take round: Round, returning: Nesting? = none) -> Exercise {
@@ -79,6 +80,11 @@ pub fn Exercise.turn_to(edit self, condition: Condition) {
   @focus = condition
   @bench.first = @bench.second
   @last_run = none
+}
+
+pub fn Exercise.take_hint(edit self) {
+  @hinted.add(@focus)
+  @stumbled.add(@focus)
 }
 
 // Returns none if these cases have just been run, so that one miss isn't counted twice.

@@ -16,6 +16,7 @@
 header, footer, .questions { display: flex; flex-wrap: wrap; align-items: center; gap: 0.5rem }
 header { justify-content: space-between }
 h3 { margin: 0; font-size: 1.15rem }
+.hint { flex: 1 1 16rem; margin: 0 0.5rem; outline: none; color: var(--tested) }
 .onward { margin-inline-start: auto }
 
 .question {

@@ -1,6 +1,7 @@
 // The test bench, where a pair of cases is set up and run.
 import icons { Icon }
 import ../logic/cases { letter }
+import ../logic/hint { hint }
 import ../session
 import ./formula { Letter }
 import ./report { Report }
@@ -25,6 +26,14 @@ pub view Bench() {
         <button class="primary onward" autofocus on.click={session.go_on()}>
           if session.round.is_finished() { "Next rule" } else { "Next condition" }
           <Icon name={icons.arrow_right}/>
+        </button>
+      } else if session.exercise.hinted.has(@focus) {
+        <p class="hint" tabindex="-1" autofocus>
+          {hint(session.round.rule, session.round.count, @focus)}
+        </p>
+      } else {
+        <button class="ghost" on.click={session.take_hint()}>
+          <Icon name={icons.lightbulb}/>"Hint"
         </button>
       }
     </footer>
