@@ -1,5 +1,5 @@
 import test_tabs { css, open_tab }
-import ./page_helpers { open_on, run_pair }
+import ./page_helpers { finish_round, open_on, run_pair }
 
 with test_tabs
 
@@ -51,4 +51,14 @@ test "a hint costs no credit, but the pair isn't a first try" {
   expect tab.is_visible("1 point") and tab.is_visible("0 at the first try")
   tab.click("Next condition")
   expect tab.count(css(".hint")) == 0
+}
+
+test "the largest rule and its test set fit a phone and a laptop" {
+  set_time_limit(2m)
+  tab = open_on("not (A or (not B and not (C or D))) and (E or not F)")
+  tab.resize(each(360, 1280), 800)
+  finish_round(tab)
+  for part in ["html", ".formula", ".case-table"] {
+    expect not tab.overflows_horizontally(css(part))
+  }
 }

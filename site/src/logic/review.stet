@@ -7,7 +7,7 @@ import ./round { Round }
 
 pub fn finding(round: Round, condition: Condition) -> Text {
   match round.standing(condition) {
-    :inherited(pair) | :answered(pair) => "Cases {numbers(round, pair)} show it."
+    :inherited(pair) | :answered(pair) => "Rows {numbers(round, pair)} show it."
     :impossible => "No pair can show it, so it isn’t a gap."
     :open => "It’s a gap. {why_unshown(round, condition)}"
   }
@@ -16,7 +16,7 @@ pub fn finding(round: Round, condition: Condition) -> Text {
 fn why_unshown(round: Round, condition: Condition) -> Text {
   name = letter(condition)
   start = round.inherited.first_where(case => round.inherited.has(case.flipped(condition)))
-    else return "No two cases differ only in {name}."
+    else return "No two rows differ only in {name}."
 
   attempt = Pair.flipping(start, condition)
   reason = match masks(round.rule, attempt, condition).first() {
@@ -24,7 +24,7 @@ fn why_unshown(round: Round, condition: Condition) -> Text {
     none => "it cancelled itself out"
   }
 
-  "Cases {numbers(round, attempt)} differ only in {name}, but {reason}."
+  "Rows {numbers(round, attempt)} differ only in {name}, but {reason}."
 }
 
 // As in "2 and 5".

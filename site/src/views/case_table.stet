@@ -5,6 +5,9 @@ import ../logic/cases { Case, Condition, conditions, initial, letter }
 import ../session
 import ./formula { Letter }
 
+// The largest truth table has 64 rows.
+const one_page = data_table.Query { page_size: 100 }
+
 data Line { number: Int }
 Line is fields.Fields
 
@@ -20,7 +23,7 @@ pub view CaseTable(
     + @shown_conditions.map(condition => plain_column(letter(condition), letter(condition)))
     + [plain_column("outcome", "Out"), plain_column("shows", "Shows")]
   live lines = List.filled_by(cases.size, i => Line { number: i + 1 })
-  live table = data_table.table(@lines, line => "{line.number}", @columns, is_paged: false)
+  live table = data_table.table(@lines, line => "{line.number}", @columns, query: one_page)
 
   <data_table.Table table={@table} label={label} cards={false} class="case-table">
     view cell(line, field) {

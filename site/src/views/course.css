@@ -6,7 +6,7 @@
 .track, .track span { display: block; height: 4px; border-radius: 2px }
 .track { margin-bottom: 0.3rem; background: color-mix(in srgb, var(--foreground) 14%, transparent) }
 .track span { background: var(--passed); transition: width 400ms }
-.stage[aria-current="step"] .track { background: var(--tested) }
+.stage[aria-current="step"] .track { background: color-mix(in srgb, var(--passed) 22%, transparent) }
 
 .debrief { border-color: var(--passed) }
 .debrief h2 { color: var(--passed) }

@@ -4,22 +4,35 @@
   display: inline-flex;
   flex-wrap: wrap;
   align-items: center;
-  gap: 0.3rem 0.45rem;
+  gap: 0.3rem;
   border-radius: 10px;
 }
 
 /* The tint is translucent, so each level of nesting is a shade darker. */
-.bracketed { padding: 0.25rem 0.4rem; background: color-mix(in srgb, var(--foreground) 7%, transparent) }
+.bracketed { padding: 0.2rem 0.1rem; background: color-mix(in srgb, var(--foreground) 7%, transparent) }
 .bracket { color: var(--muted-foreground); font: 1.3em/1 var(--mono) }
-.operator { font: 700 0.95em var(--mono) }
+.operator { padding-inline: 0.1rem; font: 700 0.95em var(--mono) }
 
 .term {
-  padding: 0.25rem 0.55rem 0.25rem 0.3rem;
+  display: grid;
+  align-content: start;
+  justify-items: center;
+  gap: 0.2rem;
+  width: 4.6rem;
+  padding: 0.35rem 0.2rem 0.25rem;
   border: 1px solid var(--border);
   border-radius: 8px;
   background: var(--card);
-  white-space: nowrap;
 }
 
+.term small { display: grid; align-items: center; min-height: 2.3em; color: var(--foreground); font-size: 0.78rem; line-height: 1.15; text-align: center }
 .term.tested { border-color: var(--tested); box-shadow: 0 0 0 1px var(--tested) }
 .masking { background: color-mix(in srgb, var(--masking) 12%, transparent); box-shadow: 0 0 0 2px var(--masking) }
+
+/* A phone has room for only the letters. Their names are just below, by the switches. */
+@media (max-width: 620px) {
+  .formula { font-size: 0.85rem }
+  .part { gap: 0.15rem }
+  .term { width: auto; padding: 1px }
+  .term small { display: none }
+}

@@ -3,6 +3,13 @@ import ../logic/cases { Condition, letter }
 import ../logic/rule { Rule }
 import ../session
 
+// During a review, marking a condition would give away one of the gaps.
+live tested: Condition? = if session.exercise.phase is :testing {
+  session.exercise.focus
+} else {
+  none
+}
+
 pub view Letter(condition: Condition) {
   <b class="letter">{letter(condition)}</b>
 }
@@ -21,12 +28,11 @@ view Part(part: Rule, place: List<Int>) {
       :input(condition) => {
         <span
           class="term"
-          class.tested={condition == session.exercise.focus}
+          class.tested={condition == @tested}
           class.culprit={session.culprits.has(condition)}
         >
           <Letter condition={condition}/>
-          " "
-          {session.exercise.system.name_of(condition)}
+          <small>" {session.exercise.system.name_of(condition)}"</small>
         </span>
       }
       :negation(inner) => {

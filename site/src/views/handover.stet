@@ -15,7 +15,7 @@ pub view Handover() {
     <hgroup>
       <h3>"Find the gaps in {session.author}’s test set"</h3>
       <p class="muted">
-        "{session.author} went off shift before finishing. Tick each condition that no two of these cases isolate."
+        "{session.author} went off shift before finishing. Tick each condition that has no valid pair among these rows."
       </p>
     </hgroup>
     <div class="sheets">

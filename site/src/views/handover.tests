@@ -7,20 +7,21 @@ test "she finds the gaps in a colleague's set, and then completes it" {
   tab = open_on("A and (B or C)", inherited: ["TTT", "FTT", "TFT", "FFF"])
   expect rows_of(tab, ".handover") == ["1TTTT", "2FTTF", "3TFTT", "4FFFF"]
   expect tab.is_disabled("Check my review") and not tab.is_visible("Run both cases")
+  expect tab.count(css(".tested")) == 0
   for name in ["A", "B", "C", "C"] { tab.click("{name} has no pair") }
   tab.reload()
   tab.click("Check my review")
   expect tab.texts(css(".suspect .badge")) == ["Not a gap", "Right", "Missed"]
   expect tab.texts(css(".suspect small")) == [
-    "Cases 1 and 2 show it.",
-    "It’s a gap. Cases 1 and 3 differ only in B, but C masked it.",
-    "It’s a gap. No two cases differ only in C.",
+    "Rows 1 and 2 show it.",
+    "It’s a gap. Rows 1 and 3 differ only in B, but C masked it.",
+    "It’s a gap. No two rows differ only in C.",
   ]
 
   // Only one of her answers builds on a colleague's case, but they earn the same.
   tab.click("Fill the gaps")
   expect tab.is_visible("Show that B matters by itself")
-  tab.click("Start from case 3")
+  tab.click("Start from row 3")
   tab.click("C in case 2")
   tab.click("Run both cases")
   run_pair(tab, "TFF", "TTF")

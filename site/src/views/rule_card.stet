@@ -7,7 +7,14 @@ import ./traps { Pattern }
 pub view RuleCard() {
   live system = session.exercise.system
 
-  <section class="paper" aria-label="The rule">
+  // Each new rule takes the focus, which also scrolls a phone back up to it.
+  <section
+    class="paper"
+    aria-label="The rule"
+    key={session.drill.round_number}
+    tabindex="-1"
+    autofocus
+  >
     <header>
       <hgroup>
         <p class="eyebrow">"Rule {session.drill.round_number} · {@system.title}"</p>

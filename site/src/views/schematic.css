@@ -32,5 +32,4 @@ text { fill: currentColor; font: 700 12px var(--mono); text-anchor: middle; domi
 /* The diagram shrinks to fit a phone, so its words have to grow. */
 @media (max-width: 520px) {
   .wire text, .block text { font-size: 15px }
-  .lamp text, .caption { font-size: 13px }
 }

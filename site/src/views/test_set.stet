@@ -30,7 +30,7 @@ pub view TestSet() {
         view actions(number, case) {
           <button
             class="plain reuse"
-            aria-label="Start from case {number}"
+            aria-label="Start from row {number}"
             on.click={session.start_from(case)}
           >
             <Icon name={icons.files}/>
@@ -39,7 +39,7 @@ pub view TestSet() {
       </CaseTable>
       if not session.round.is_finished() {
         <p class="muted">
-          "To build on a case, copy it to the bench with the button by its number."
+          "To build on a row, copy it to the bench with the button by its number."
         </p>
       }
     }
@@ -54,7 +54,7 @@ pub view TestSet() {
 view TruthTable(on.close) {
   live rows = all_cases(session.round.count)
 
-  <dialog.Dialog aria-label="Truth table" on.close={on.close()}>
+  <dialog.Dialog class="stack" aria-label="Truth table" on.close={on.close()}>
     <h2>"{session.round.rule}"</h2>
     <p>
       "Take any row of the truth table, and flip a condition that’s listed under “Shows”. That makes a valid pair, and they all earn the same point."
