@@ -55,7 +55,7 @@ test "a hint costs no credit, but the pair isn't a first try" {
 
 test "the largest rule and its test set fit a phone and a laptop" {
   set_time_limit(2m)
-  tab = open_on("not (A or (not B and not (C or D))) and (E or not F)")
+  tab = open_on("not (A or (not B and not (C or D))) and (E or not G)")
   tab.resize(each(360, 1280), 800)
   finish_round(tab)
   for part in ["html", ".formula", ".case-table"] {

@@ -11,7 +11,8 @@ pub type ConditionCount = Int where 1 <= it <= max_conditions
 pub type Switches = u8 where it < 64
 pub data Case { switches: Switches = 0 }
 
-const letters: List<Text> = ["A", "B", "C", "D", "E", "F"]
+// F is skipped, since it stands for false.
+const letters: List<Text> = ["A", "B", "C", "D", "E", "G"]
 
 pub fn letter(condition: Condition) -> Text { letters[condition] }
 

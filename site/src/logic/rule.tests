@@ -20,6 +20,6 @@ test "a rule is written as it was read" {
 }
 
 test "text that isn't a rule is refused" {
-  expect Rule.read(each("", "G", "A and", "(A or B", "A and B or C")) is none
+  expect Rule.read(each("", "F", "A and", "(A or B", "A and B or C")) is none
   expect Rule.read("(".repeat(1000)) is none
 }
