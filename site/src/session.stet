@@ -43,3 +43,5 @@ pub fn check_review() { @saved.change(it => it.exercise.check_review()) }
 pub fn go_on() { @saved.change(it => it.go_on()) }
 
 pub fn start_round(stage: Stage) { @saved.change(it => it.start_round(stage)) }
+
+pub fn start_over() { @saved.set(Drill(new_seed())) }

@@ -18,9 +18,7 @@ pub view TestSet() {
       }
     </h2>
     if @cases.is_empty() {
-      <p class="muted">
-        "Engine software has to be tested to show that each condition in a decision matters by itself. Each pair that shows one is added here."
-      </p>
+      <p class="muted">"Each pair that counts is added here."</p>
     } else {
       <CaseTable
         label="Test set"

@@ -1,0 +1,2 @@
+ol { margin: 0; padding-inline-start: 1.4rem }
+li { margin: 0 }

@@ -1,0 +1,28 @@
+import test_tabs { css }
+import ../page_helpers { open_on, run_pair }
+
+with test_tabs
+
+test "a round can be played from the keyboard" {
+  tab = open_on("A and B")
+
+  // The rule has no C, and there's nothing to go on to yet.
+  for pressed in ["shift+c", "n", "b", "shift+a", "r"] { tab.press(pressed) }
+  expect tab.is_visible("A matters by itself")
+  for pressed in ["n", "h", "shift+b", "r", "n"] { tab.press(pressed) }
+  expect tab.is_visible("2 points") and tab.is_visible("1 at the first try")
+  expect tab.is_visible("Rule 2 · Anti-ice")
+}
+
+test "starting over asks first, and then forgets everything" {
+  tab = open_on("A and B")
+  run_pair(tab, "FF", "TF")
+  run_pair(tab, "FT", "TT")
+  expect not tab.is_visible("Tests that isolate a condition")
+  for label in ["How it works", "Start over", "Cancel", "Close"] { tab.click(label) }
+  expect tab.is_visible("1 point") and tab.count(css(".trap")) == 1
+  for label in ["How it works", "Start over", "Erase my progress"] { tab.click(label) }
+  tab.reload()
+  expect tab.is_visible("0 points") and tab.count(css(".trap")) == 0
+  expect tab.is_visible("Tests that isolate a condition")
+}
