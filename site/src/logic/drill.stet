@@ -53,6 +53,9 @@ fn Drill.credit(edit self, condition: Condition) {
   if @exercise.round.is_finished() { @finished.get_or_insert(@stage, 0) += 1 }
   if @exercise.stumbled.has(condition) { return }
   @first_tries += 1
+
+  // A repeated condition can be shown while one of its nestings is masking it.
+  if @exercise.round.rule.repeats(condition) { return }
   @watch_list.record_pass(nestings_around(@exercise.round.rule, condition), @round_number)
 }
 

@@ -80,3 +80,11 @@ test "an unfinished round has no next round" {
   drill.go_on()
   expect drill == drill_on("A and (B or C)")
 }
+
+test "going round a nesting by a repeated condition's other path isn't a pass" {
+  var drill = drill_on("(A and not B) or (A and C)")
+  avoided = nestings_around(rule_of("A and not B"), 0)[0]
+  drill.watch_list.record_miss(avoided, 0)
+  try_pair(edit drill, pair_of("FTT", "TTT"))
+  expect drill.first_tries == 1 and drill.watch_list.traps[0].passes == 0
+}
