@@ -6,7 +6,7 @@ import ./colleague { unfinished_set }
 import ./exercise { Exercise }
 import ./masking { masks }
 import ./nesting { Nesting, nestings_around }
-import ./round { Round }
+import ./round { Round, earns_point }
 import ./rule { Rule }
 import ./stages { Stage, rounds_per_stage }
 import ./systems { System }
@@ -36,6 +36,11 @@ pub fn Drill.is_course_complete(self) -> Bool {
 
 // Runs the two cases that are on the bench.
 pub fn Drill.run(edit self) {
+  // The score doesn't depend on which valid pair it is, or on any earlier miss or hint.
+  spec is_new = (old @exercise).current_run() is none
+  spec earns = is_new and earns_point(old @exercise.round, old @exercise.bench)
+  claim @points == old @points + if earns { 1 } else { 0 }
+
   run = @exercise.run() else return
   if not run.was_open { return }
   match run.verdict {
@@ -49,6 +54,8 @@ pub fn Drill.run(edit self) {
 }
 
 fn Drill.credit(edit self, condition: Condition) {
+  claim @points == old @points + 1
+
   @points += 1
   if @exercise.round.is_finished() { @finished.get_or_insert(@stage, 0) += 1 }
   if @exercise.stumbled.has(condition) { return }

@@ -1,5 +1,4 @@
 // One rule, the conditions that are asked about it, and the credit for showing them.
-import json { Json }
 import ./cases { Case, Condition, ConditionCount, conditions }
 import ./pairs { Pair, Verdict, find_pair, find_pair_among, isolates, judge }
 import ./rule { Rule }
@@ -20,8 +19,6 @@ pub type Round {
   claim every question in @questions {
     if question.answer is some(pair) { isolates(@rule, pair, question.condition) }
   }
-
-pub Round is Json
 
 spec fn has_pair(rule: Rule, count: ConditionCount, condition: Condition) -> Bool {
   any pair: Pair { pair.fits(count) and isolates(rule, pair, condition) }
@@ -55,16 +52,22 @@ pub fn Round.is_open(self, condition: Condition) -> Bool { @questions.has(Questi
 
 pub fn Round.points(self) -> Int { @questions.count(question => question.answer is not none) }
 
-pub fn Round.submit(edit self, pair: Pair) -> Verdict {
-  // Whichever pair shows an open condition earns one point, and nothing else earns any.
-  spec earns = any condition: Condition {
-    (old self).is_open(condition) and isolates(old @rule, pair, condition)
+// Whichever pair shows an open condition earns a point, and nothing else does.
+pub spec fn earns_point(round: Round, pair: Pair) -> Bool {
+  any condition: Condition {
+    round.is_open(condition) and isolates(round.rule, pair, condition)
   }
+}
 
+pub fn Round.submit(edit self, pair: Pair) -> Verdict {
+  spec earns = earns_point(old self, pair)
   claim @points() == (old self).points() + if earns { 1 } else { 0 }
 
-  // A miss takes nothing away.
+  // A miss takes nothing away, and no pair uses up the chance to show another condition.
   claim if not earns { identical(self, old self) }
+  claim every condition: Condition {
+    isolates(old @rule, pair, condition) or @is_open(condition) == (old self).is_open(condition)
+  }
 
   verdict = judge(@rule, pair)
   :counts(condition) = verdict else return verdict
@@ -109,4 +112,25 @@ pub fn Round.shown_by(self, case: Case) -> List<Condition> {
 // The conditions that would change this case's outcome if they alone were flipped.
 pub fn Round.could_show(self, case: Case) -> List<Condition> {
   conditions(@count).filter(condition => judge(@rule, Pair.flipping(case, condition)) is :counts(_))
+}
+
+// A saved round is played again as it's read, so no saved text can break the claims above.
+pub data SavedRound {
+  rule: Rule,
+  count: ConditionCount,
+  inherited: List<Case>,
+  answers: List<Pair>,
+}
+
+pub Round is StandIn {
+  fn stand_in(self) -> SavedRound {
+    answers = @questions.filter_map(question => question.answer)
+    SavedRound { rule: @rule, count: @count, inherited: @inherited, answers }
+  }
+
+  fn from_stand_in(take saved: SavedRound) -> Round? {
+    var round = Round(saved.rule, saved.count, saved.inherited)
+    for pair in saved.answers { _ = round.submit(pair) }
+    round
+  }
 }

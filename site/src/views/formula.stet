@@ -18,7 +18,7 @@ pub view Formula() {
   <p class="formula"><Part part={session.round.rule} place={[]}/></p>
 }
 
-view Part(part: Rule, place: List<Int>) {
+view Part(part: Rule, place: [Int]) {
   <span
     class="part"
     class.bracketed={part is :group(_, _) and not place.is_empty()}
