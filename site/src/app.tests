@@ -38,6 +38,7 @@ test "the bench turns to whichever open condition was tried" {
   tab = open_on("A and B")
   run_pair(tab, "FF", "FT")
   expect tab.is_visible("A masked B") and tab.is_visible("Show that B matters by itself")
+  expect tab.texts(css(".tested .letter, .block.tested")) == ["B", "B", "B", "B"]
   tab.click("Work on A")
   expect tab.is_visible("Show that A matters by itself") and not tab.is_visible("A masked B")
 }

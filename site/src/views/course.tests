@@ -6,6 +6,7 @@ with test_tabs
 test "the whole course can be played, and ends in a debrief" {
   set_time_limit(5m)
   tab = open_tab("/")
+  tab.click("Hint")
   var asked = 0
   for stage in ["Idle", "Taxi", "Climb", "Handover", "Crosswind"] {
     for percent in [50, 100] {
@@ -20,7 +21,7 @@ test "the whole course can be played, and ends in a debrief" {
   }
 
   expect tab.is_visible("Course complete") and tab.is_visible("{asked} points")
-  expect tab.has_text(css(".debrief"), "isolated {asked} conditions, {asked} of them")
+  expect tab.has_text(css(".debrief"), "isolated {asked} conditions, {asked - 1} of them")
   expect tab.texts(css("[aria-current=step] b")) == ["Cruise"]
 }
 

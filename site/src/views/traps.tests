@@ -24,3 +24,11 @@ test "a nesting that fools her is listed, returns in two new rules, and is then 
   tab.click("Next rule")
   expect tab.is_visible("1 cleared") and tab.count(css(".returning")) == 0
 }
+
+test "of two masks, the one that stopped the change is noted" {
+  tab = open_on("not (A or B) and C")
+  run_pair(tab, "FTF", "TTF")
+  expect tab.name_of(css(".trap .pattern"))
+    == "Inside a negated “or”, a condition masks a condition."
+  expect tab.texts(css(".trap .pattern")) == ["not ( or )"]
+}
