@@ -37,7 +37,7 @@ pub fn Drill.is_course_complete(self) -> Bool {
 // Runs the two cases that are on the bench.
 pub fn Drill.run(edit self) {
   // The score doesn't depend on which valid pair it is, or on any earlier miss or hint.
-  spec is_new = (old @exercise).current_run() is none
+  spec is_new = (old @exercise).last_run?.pair != (old @exercise).bench
   spec earns = is_new and earns_point(old @exercise.round, old @exercise.bench)
   claim @points == old @points + if earns { 1 } else { 0 }
 

@@ -52,6 +52,21 @@ test "every nesting can come back, in a rule of any size" {
   }
 }
 
+// The drill writes again until it has a rule that differs from the last, so there has to be one.
+test "even the smallest style has more than one rule for each nesting" {
+  style = Style {
+    count: 3,
+    negations: each(Negations.nowhere, Negations.anywhere),
+    has_repeat: each(false, true),
+  }
+
+  for nesting in every_nesting() {
+    expect [1, 2, 3, 4, 5, 6, 7, 8, 9].any(
+      seed => written(seed, style, nesting) != written(0, style, nesting)
+    )
+  }
+}
+
 test "a pair is said to be masked just when its outcome stays the same" (seed: Int, style: Style) {
   set_time_limit(2m)
   draft = written(seed, style, none)

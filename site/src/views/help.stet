@@ -52,7 +52,7 @@ pub view Help() {
       <h2>"How it works"</h2>
       <Basics/>
       <p>
-        "Each condition is worth one point, whichever valid pair you choose and however many tries or hints it takes. The trade calls this unique-cause MC/DC. The rules here are all made up."
+        "Each condition is worth one point, whichever valid pair you choose and however many tries or hints it takes. The trade calls this kind of coverage unique-cause MC/DC. The rules here are all made up."
       </p>
       <details><summary>"Keys"</summary><shortcuts.Sheet commands={commands.available}/></details>
       <footer>
