@@ -35,7 +35,9 @@ pub data Exercise {
 }
 
 pub fn Exercise.new(system: System, take round: Round, returning: Nesting? = none) -> Exercise {
-  focus = round.first_open() else panic("a new round has something to ask")
+  require not round.questions.is_empty()
+
+  focus = round.questions[0].condition
   phase: Phase = if round.inherited.is_empty() { :testing } else { :reviewing }
   Exercise { system, round, returning, phase, focus }
 }
