@@ -88,3 +88,23 @@ test "going round a nesting by a repeated condition's other path isn't a pass" {
   try_pair(edit drill, pair_of("FTT", "TTT"))
   expect drill.first_tries == 1 and drill.watch_list.traps[0].passes == 0
 }
+
+test "a drill that the first version saved in the middle of a handover loses nothing" {
+  nesting = `{"gate":"all_of","is_negated":false,`
+    + `"tested":{"is_negated":false},"masker":{"is_negated":false}}`
+  saved = `{"seed":3,"exercise":{"system":"starter","round":{`
+    + `"rule":"((A and B) or C) and not D","count":4,`
+    + `"inherited":[{"switches":3},{"switches":11},{"switches":7},{"switches":0},{"switches":2}],`
+    + `"answers":[{"first":{"switches":1},"second":{"switches":3}}]},"returning":`
+    + nesting
+    + `,"phase":"testing","suspects":[1],"focus":2,`
+    + `"bench":{"first":{"switches":2},"second":{"switches":6}},`
+    + `"last_run":{"pair":{"first":{"switches":3},"second":{"switches":7}},`
+    + `"verdict":{"same_outcome":2},"was_open":true},"stumbled":[1,2],"hinted":[2]},`
+    + `"stage":"handover","round_number":2,"finished":[["idle",1]],`
+    + `"watch_list":{"traps":[{"nesting":`
+    + nesting
+    + `,"misses":2,"passes":0,"scored_in":2,"dealt_in":2}]},"points":4,"first_tries":2}`
+
+  expect json.encode(json.decode<Drill>(saved)) == saved
+}
