@@ -20,6 +20,28 @@ test "a mask is named, and highlighted in the rule and on the switches until one
   expect tab.count(css(".masking, .culprit")) == 0
 }
 
+// B masks A at the inner gate, and D at the outer one. C and E are set so that they don't.
+test "every mask turns red, in the rule, on the switches and in the diagram, and nothing else does" {
+  tab = open_on("((A or B) and C) or not (D and E)")
+  run_pair(tab, "FTTFT", "TTTFT")
+  expect tab.is_visible("B masked A") and tab.has_text(css(".report p"), "not (D and E) is true")
+  expect tab.texts(css(".formula .masking .letter")) == ["B", "D", "E"]
+  expect tab.texts(css(".formula .culprit .letter")) == ["B", "D"]
+  expect tab.texts(css(".switches .culprit .letter")) == ["B", "D"]
+  expect tab.texts(css(".block.culprit")) == ["B", "D"]
+  expect tab.texts(css(".shut")) == ["or", "or"] and tab.texts(css(".wire-holding")) == ["T", "T"]
+}
+
+test "nothing turns red unless one condition differs and is masked" {
+  tab = open_on("(A and B) or (not A and C)")
+
+  // These count, cancel out, don't differ, and differ twice.
+  (first, second) = each(("FTF", "TTF"), ("FTT", "TTT"), ("FFF", "FFF"), ("FFF", "TFT"))
+  run_pair(tab, first, second)
+  expect tab.count(css(".report strong")) == 1
+  expect tab.count(css(".masking, .culprit, .shut, .wire-holding")) == 0
+}
+
 test "each mask is explained" {
   expect report_on("A and (B or not C)", "FFF", "FTF") == [
     "C masked B",
