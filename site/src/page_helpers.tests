@@ -12,7 +12,7 @@ import ./logic/rule { Rule }
 // Opens the page on a rule of the test's choosing, as if it had been saved.
 pub fn open_on(text: Str, inherited: List<Text> = []) -> BrowserTab {
   rule = rule_of(text)
-  round = Round(rule, Set.of(rule.inputs()).size, inherited.map(case => case_of(case)))
+  round = Round(rule, inherited.map(case => case_of(case)))
   tab = open_blank_tab()
   tab.store(:local, "drill", json.encode(Drill { seed: 7, exercise: Exercise(:ignition, round) }))
 

@@ -16,7 +16,7 @@ test "a colleague's set has cases, no two alike, and leaves out what it's told t
   expect 2 <= test_set.size <= 2 * written.count
   expect Set.of(test_set).size == test_set.size
   expect test_set.all(case => case.fits(written.count))
-  round = Round(written.rule, written.count, test_set)
+  round = Round(written.rule, test_set)
   expect round.is_open(left_out) and round.questions.size >= 2
 
   // The colleague has got something right, if there was anything else to do.

@@ -123,5 +123,5 @@ fn deal(
   }
 
   system = System.all[(seed + number).floor_mod(System.all.size)]
-  Exercise(system, Round(written.rule, written.count, inherited), returning: returning)
+  Exercise(system, Round(written.rule, inherited), returning: returning)
 }

@@ -2,7 +2,7 @@ import ./helpers { pair_of, rule_of }
 import ./pairs { Pair, find_pair }
 
 fn drill_on(rule: Str, seed: u32 = 1) -> Drill {
-  Drill { seed, exercise: Exercise(:oil, Round(rule_of(rule), 3, [])) }
+  Drill { seed, exercise: Exercise(:oil, Round(rule_of(rule), [])) }
 }
 
 fn try_pair(edit drill: Drill, pair: Pair) {

@@ -1,7 +1,7 @@
 // One rule, the conditions that are asked about it, and the credit for showing them.
 import ./cases { Case, Condition, ConditionCount, conditions }
 import ./pairs { Pair, Verdict, find_pair, find_pair_among, isolates, judge }
-import ./rule { Rule }
+import ./rule { Rule, only_its_conditions_matter, times_written }
 
 // `answer` is the pair by which the trainee showed the condition, once she has.
 pub data Question { condition: Condition, answer: Pair? = none }
@@ -15,6 +15,16 @@ pub type Round {
 }
   // Every condition that's asked about has a pair that the switches can be set to.
   claim every question in @questions { has_pair(@rule, @count, question.condition) }
+  // Every condition that has a pair is asked about, unless the inherited set shows it.
+  claim every condition in 0..@count {
+    if has_pair(@rule, @count, condition) and not shows(@inherited, @rule, condition) {
+      any question in @questions { question.condition == condition }
+    }
+  }
+  // None is asked about twice, so none can earn two points.
+  claim every later in 0..@questions.size {
+    every earlier in 0..later { @questions[earlier].condition != @questions[later].condition }
+  }
   // Only a pair that counts is ever taken as an answer.
   claim every question in @questions {
     if question.answer is some(pair) { isolates(@rule, pair, question.condition) }
@@ -24,17 +34,70 @@ spec fn has_pair(rule: Rule, count: ConditionCount, condition: Condition) -> Boo
   any pair: Pair { pair.fits(count) and isolates(rule, pair, condition) }
 }
 
+// Whether any two cases at all show the condition, however many switches they take.
+spec fn can_be_shown(rule: Rule, condition: Condition) -> Bool {
+  any pair: Pair { isolates(rule, pair, condition) }
+}
+
+// A pair still counts with the switches that the rule doesn't have turned off.
+proof fn truth_table_is_enough(rule: Rule, count: ConditionCount, condition: Condition) {
+  require every other: Condition { times_written(rule, other) == 0 or other < count }
+
+  claim can_be_shown(rule, condition) == (condition < count and has_pair(rule, count, condition))
+
+  prove every pair: Pair {
+    if isolates(rule, pair, condition) { condition < count and has_pair(rule, count, condition) }
+  } by {
+    spec small = Pair { first: cut_to(pair.first, count), second: cut_to(pair.second, count) }
+    only_its_conditions_matter(rule, pair.first, small.first)
+    only_its_conditions_matter(rule, pair.second, small.second)
+    if condition >= count { only_its_conditions_matter(rule, pair.first, pair.second) }
+    prove small.fits(count) and isolates(rule, small, condition)
+  }
+}
+
+spec fn cut_to(case: Case, count: ConditionCount) -> Case {
+  claim result.fits(count)
+  claim every condition: Condition {
+    result.is_on(condition) == (condition < count and case.is_on(condition))
+  }
+
+  Case { switches: case.switches % (1 << count) }
+}
+
 spec fn shows(test_set: [Case], rule: Rule, condition: Condition) -> Bool {
   any first in test_set {
     any second in test_set { isolates(rule, Pair { first, second }, condition) }
   }
 }
 
-pub fn Round.new(take rule: Rule, count: ConditionCount, take inherited: List<Case>) -> Round {
+pub fn Round.new(take rule: Rule, take inherited: List<Case>) -> Round {
+  claim result.rule == rule and result.inherited == inherited and result.covers_rule()
+
   // It asks about just those conditions that can be shown, and haven't been.
-  claim every condition in 0..count {
+  claim every condition: Condition {
     result.is_open(condition)
-      == (has_pair(rule, count, condition) and not shows(inherited, rule, condition))
+      == (can_be_shown(rule, condition) and not shows(inherited, rule, condition))
+  }
+
+  count = rule.condition_count()
+  prove every condition: Condition {
+    can_be_shown(rule, condition) == (condition < count and has_pair(rule, count, condition))
+  } by {
+    truth_table_is_enough(rule, count, condition)
+  }
+
+  Round.on_first(count, rule, inherited)
+}
+
+// A round on the rule's first `count` conditions.
+fn Round.on_first(count: ConditionCount, take rule: Rule, take inherited: List<Case>) -> Round {
+  claim result.count == count and result.rule == rule and result.inherited == inherited
+  claim every condition: Condition {
+    result.is_open(condition)
+      == (condition < count
+        and has_pair(rule, count, condition)
+        and not shows(inherited, rule, condition))
   }
 
   var questions = List<Question>()
@@ -47,6 +110,9 @@ pub fn Round.new(take rule: Rule, count: ConditionCount, take inherited: List<Ca
 
   Round { rule, count, inherited, questions }
 }
+
+// Only a damaged save can give a round the wrong count.
+pub fn Round.covers_rule(self) -> Bool { @count == @rule.condition_count() }
 
 pub fn Round.is_open(self, condition: Condition) -> Bool { @questions.has(Question { condition }) }
 
@@ -62,6 +128,11 @@ pub spec fn earns_point(round: Round, pair: Pair) -> Bool {
 pub fn Round.submit(edit self, pair: Pair) -> Verdict {
   spec earns = earns_point(old self, pair)
   claim @points() == (old self).points() + if earns { 1 } else { 0 }
+
+  // Once a condition is shown, no pair earns its point again.
+  claim every condition: Condition {
+    if isolates(@rule, pair, condition) { not @is_open(condition) }
+  }
 
   // A miss takes nothing away, and no pair uses up the chance to show another condition.
   claim if not earns { identical(self, old self) }
@@ -94,6 +165,15 @@ pub fn Round.test_set(self) -> List<Case> {
 pub type Standing = open | answered(Pair) | inherited(Pair) | impossible
 
 pub fn Round.standing(self, condition: Condition) -> Standing {
+  // She's told that a condition can't be shown just when that's so.
+  claim if @covers_rule() {
+    (result is :impossible) == not can_be_shown(@rule, condition)
+  } by {
+    truth_table_is_enough(@rule, @count, condition)
+  }
+
+  claim (result is :open) == @is_open(condition)
+
   if @questions.first_where(question => question.condition == condition) is some(question) {
     return if question.answer is some(pair) { :answered(pair) } else { :open }
   }
@@ -129,7 +209,7 @@ pub Round is StandIn {
   }
 
   fn from_stand_in(take saved: SavedRound) -> Round? {
-    var round = Round(saved.rule, saved.count, saved.inherited)
+    var round = Round.on_first(saved.count, saved.rule, saved.inherited)
     for pair in saved.answers { _ = round.submit(pair) }
     round
   }

@@ -1,6 +1,6 @@
 // A rule joins conditions with and, or and not.
 import scan { Scanner }
-import ./cases { Case, Condition, letter, max_conditions }
+import ./cases { Case, Condition, ConditionCount, letter, max_conditions }
 
 // One input with the `deciding` value settles a gate's output, whatever its other inputs are.
 pub table Gate | word: Str | deciding: Bool {
@@ -40,12 +40,57 @@ pub fn Rule.outcome(self, case: Case) -> Bool {
   }
 }
 
+pub spec fn times_written(rule: Rule, condition: Condition) -> Int {
+  claim result >= 0
+
+  match rule {
+    :input(written) => if written == condition { 1 } else { 0 }
+    :negation(inner) => times_written(inner, condition)
+    :group(_, parts) => parts.sum(part => times_written(part, condition))
+  }
+}
+
+// A rule's outcome depends only on the conditions that are written in it.
+pub proof fn only_its_conditions_matter(rule: Rule, first: Case, second: Case) {
+  require every condition: Condition {
+    times_written(rule, condition) == 0 or first.is_on(condition) == second.is_on(condition)
+  }
+
+  claim is_true(rule, first) == is_true(rule, second)
+
+  match rule {
+    :input(_) => {}
+    :negation(inner) => only_its_conditions_matter(inner, first, second)
+    :group(_, parts) => {
+      prove every part in parts { is_true(part, first) == is_true(part, second) } by {
+        only_its_conditions_matter(part, first, second)
+      }
+    }
+  }
+}
+
 // The conditions in the order that they're written, with any repeats.
 pub fn Rule.inputs(self) -> List<Condition> {
+  claim every condition: Condition {
+    result.count(input => input == condition) == times_written(self, condition)
+  }
+
   match self {
     :input(condition) => [condition]
     :negation(inner) => inner.inputs()
-    :group(_, parts) => parts.flat_map(part => part.inputs())
+    :group(_, parts) => {
+      var found = List<Condition>()
+      for at, part in parts {
+        invariant every condition: Condition {
+          found.count(input => input == condition)
+            == parts[..at].sum(done => times_written(done, condition))
+        }
+
+        found.append(part.inputs())
+      }
+
+      found
+    }
   }
 }
 
@@ -58,10 +103,28 @@ pub fn Rule.depth(self) -> Int {
   }
 }
 
-pub fn Rule.uses(self, condition: Condition) -> Bool { @inputs().has(condition) }
+pub fn Rule.uses(self, condition: Condition) -> Bool {
+  claim result == (times_written(self, condition) > 0)
+
+  @inputs().has(condition)
+}
 
 pub fn Rule.repeats(self, condition: Condition) -> Bool {
+  claim result == (times_written(self, condition) > 1)
+
   @inputs().count(input => input == condition) > 1
+}
+
+// How many conditions a case has to set, from A to the last letter that's written.
+pub fn Rule.condition_count(self) -> ConditionCount {
+  claim every condition: Condition { times_written(self, condition) == 0 or condition < result }
+  claim result == 1 or times_written(self, result - 1) > 0
+
+  for condition in reverse 0..max_conditions {
+    if @uses(condition) { return condition + 1 }
+  }
+
+  1
 }
 
 // Names a part of a rule by the position to take at each level, from the outside in. What's under a

@@ -35,6 +35,7 @@ test "a rule brings in its conditions in order" (seed: Int, style: Style, nestin
   }
 
   expect introduced == conditions(draft.count)
+  expect draft.rule.condition_count() == draft.count
   expect inputs.size - draft.count == if style.has_repeat { 1 } else { 0 }
 }
 
