@@ -1,5 +1,5 @@
-import test_tabs { css, open_tab }
-import ./page_helpers { open_on, run_pair }
+import test_tabs { BrowserTab, css, open_tab }
+import ./page_helpers { finish_round, open_on, rule_on, run_pair }
 
 with test_tabs
 
@@ -27,12 +27,16 @@ test "the drill goes on when nothing can be saved" {
   expect tab.is_visible("1 point")
 }
 
-fn questions_after_editing_save(new_rule: Str) -> List<Text> {
+fn open_after_editing_save(new_rule: Str) -> BrowserTab {
   tab = open_on("A and B")
   saved_text = tab.stored(:local, "drill") else panic("nothing was saved")
   tab.store(:local, "drill", saved_text.replace("A and B", new_rule))
   tab.reload()
-  tab.texts(css(".question"))
+  tab
+}
+
+fn questions_after_editing_save(new_rule: Str) -> List<Text> {
+  open_after_editing_save(new_rule).texts(css(".question"))
 }
 
 test "a damaged save gives way to a new drill" {
@@ -41,6 +45,24 @@ test "a damaged save gives way to a new drill" {
 
 test "an edited save can't make the page ask the impossible" {
   expect questions_after_editing_save("A or (A and B)") == ["A"]
+}
+
+// In these, A has no pair, nothing has one, a condition is added, and one is taken away.
+test "a save whose rule no longer fits its bench gives way to a new drill, which can be finished" {
+  edited = each("B or (A and B)", "A and not A and B", "A or B or C", "not A")
+  tab = open_after_editing_save(edited)
+  expect rule_on(tab).notation() != edited and tab.count(css(".impossible")) == 0
+  finish_round(tab)
+  expect tab.is_visible("3 points")
+}
+
+test "a tab that's out of date can't move a switch that the new rule hasn't got" {
+  newer = open_on("A or B").stored(:local, "drill")
+  tab = open_on("A and B and C")
+  tab.store(:local, "drill", newer, is_heard: false)
+  tab.click("C in case 2")
+  run_pair(tab, "FF", "TF")
+  expect tab.texts(css(".report strong")) == ["A matters by itself"]
 }
 
 test "random use never breaks the page" {

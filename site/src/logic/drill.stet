@@ -37,8 +37,7 @@ pub fn Drill.is_course_complete(self) -> Bool {
 // Runs the two cases that are on the bench.
 pub fn Drill.run(edit self) {
   // The score doesn't depend on which valid pair it is, or on any earlier miss or hint.
-  spec is_new = (old @exercise).last_run?.pair != (old @exercise).bench
-  spec earns = is_new and earns_point(old @exercise.round, old @exercise.bench)
+  spec earns = earns_point(old @exercise.round, old @exercise.bench)
   claim @points == old @points + if earns { 1 } else { 0 }
 
   run = @exercise.run() else return
@@ -73,7 +72,7 @@ pub fn Drill.next_stage(self) -> Stage {
 
 // Goes on from a checked review to the bench, or from a success to the next condition or rule.
 pub fn Drill.go_on(edit self) {
-  if @exercise.phase is :reviewed { @exercise.phase = :testing }
+  @exercise.finish_review()
   if @exercise.round.is_open(@exercise.focus) { return }
   if @exercise.round.first_open() is some(next) {
     @exercise.turn_to(next)

@@ -6,7 +6,8 @@ fn drill_on(rule: Str, seed: u32 = 1) -> Drill {
 }
 
 fn try_pair(edit drill: Drill, pair: Pair) {
-  drill.exercise.bench = pair
+  drill.exercise.start_from(pair.first)
+  for condition in pair.differences() { drill.exercise.flip(condition, :second) }
   drill.run()
 }
 

@@ -1,10 +1,11 @@
 // A round as it stands on the test bench: the switches, the condition in hand and the last run.
+import json { Json }
 import ./cases { Case, Condition }
 import ./masking { Meeting }
 import ./nesting { Nesting }
-import ./pairs { Pair, Verdict }
+import ./pairs { Pair, Verdict, isolates, judge }
 import ./round { Round }
-import ./rule { Rule }
+import ./rule { Rule, times_written }
 import ./systems { System }
 
 pub type Switched = first | second | both
@@ -21,21 +22,57 @@ pub fn Run.masks(self, rule: Rule) -> List<Meeting> {
 
 // `returning` is the nesting that the rule was built around. `stumbled` has the conditions that can
 // no longer be shown at the first try, and `suspects` has those that were ticked in a review.
-pub data Exercise {
-  system: System,
-  round: Round,
-  returning: Nesting? = none,
-  phase: Phase,
-  suspects: Set<Condition> = Set(),
-  focus: Condition,
-  bench: Pair = Pair {},
+pub type Exercise {
+  pub readonly system: System,
+  pub readonly round: Round,
+  pub readonly returning: Nesting? = none,
+  pub readonly phase: Phase,
+  pub readonly suspects: Set<Condition> = Set(),
+  pub readonly focus: Condition,
+  pub readonly bench: Pair = Pair {},
   last_run: Run? = none,
-  stumbled: Set<Condition> = Set(),
-  hinted: Set<Condition> = Set(),
+  pub readonly stumbled: Set<Condition> = Set(),
+  pub readonly hinted: Set<Condition> = Set(),
+}
+  // These four are tested as a save is read, and one that breaks them gives way to a new drill.
+  claim @round.covers_rule
+  claim any question in @round.questions { question.condition == @focus }
+  claim every condition in @hinted { @stumbled.has(condition) }
+  claim if @last_run?.verdict is some(:counts(condition)) { not @round.is_open(condition) }
+  // The bench only turns to a condition that still has to be shown.
+  claim every method { @focus == old @focus or (old @round).is_open(@focus) }
+  // A first try that's been lost stays lost.
+  claim every method {
+    every condition in old @stumbled { @stumbled.has(condition) }
+  }
+  claim every method {
+    (old self).has_hidden_difference() or not @has_hidden_difference()
+  }
+
+pub Exercise is Json
+
+// Whether the cases differ in a condition that has no switch, so that she couldn't put it right.
+spec fn Exercise.has_hidden_difference(self) -> Bool {
+  any condition: Condition {
+    @bench.differs_in(condition) and times_written(@round.rule, condition) == 0
+  }
+}
+
+// The bench's heading never asks for the impossible.
+pub proof fn focus_has_a_pair(exercise: Exercise) {
+  spec round = exercise.round
+  claim any pair: Pair {
+    pair.fits(round.count) and isolates(round.rule, pair, exercise.focus)
+  }
+
+  claim round.standing(exercise.focus) is not :impossible
 }
 
 pub fn Exercise.new(system: System, take round: Round, returning: Nesting? = none) -> Exercise {
   require not round.questions.is_empty()
+  proved require round.covers_rule
+
+  claim not result.has_hidden_difference()
 
   focus = round.questions[0].condition
   phase: Phase = if round.inherited.is_empty() { :testing } else { :reviewing }
@@ -51,17 +88,35 @@ pub fn Exercise.check_review(edit self) {
   if @phase is :reviewing { @phase = :reviewed }
 }
 
+pub fn Exercise.finish_review(edit self) {
+  if @phase is :reviewed { @phase = :testing }
+}
+
 pub fn Exercise.start_from(edit self, case: Case) {
   @bench = Pair { first: case, second: case }
   @leave_shown_condition()
 }
 
-// The last run, unless a switch has been moved since.
+// The last run, unless an edited save has given it a verdict that isn't this rule's.
+pub fn Exercise.reported_run(self) -> Run? {
+  run = try @last_run
+  if run.verdict == judge(@round.rule, run.pair) { run } else { none }
+}
+
+// That run, unless a switch has been moved since.
 pub fn Exercise.current_run(self) -> Run? {
-  if @last_run?.pair == @bench { @last_run } else { none }
+  claim if result is some(run) {
+    run.pair == @bench and run.verdict == judge(@round.rule, @bench)
+  }
+
+  run = try @reported_run()
+  if run.pair == @bench { run } else { none }
 }
 
 pub fn Exercise.flip(edit self, condition: Condition, which: Switched) {
+  // A tab that's out of date may still be showing a larger rule's switches.
+  if not @round.rule.uses(condition) { return }
+
   if which is not :second { @bench.first = @bench.first.flipped(condition) }
   if which is not :first { @bench.second = @bench.second.flipped(condition) }
 

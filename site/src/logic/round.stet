@@ -7,12 +7,16 @@ import ./rule { Rule, only_its_conditions_matter, times_written }
 pub data Question { condition: Condition, answer: Pair? = none }
 
 // `inherited` is someone else's test set, and is empty in a round that starts from nothing.
+// `covers_rule` is false only in a damaged save, which Exercise refuses. It's a field because the
+// claims that test a save can't recurse.
 pub type Round {
   pub readonly rule: Rule,
   pub readonly count: ConditionCount,
+  pub readonly covers_rule: Bool,
   pub readonly inherited: List<Case>,
   pub readonly questions: List<Question>,
 }
+  claim @covers_rule == covers(@count, @rule)
   // Every condition that's asked about has a pair that the switches can be set to.
   claim every question in @questions { has_pair(@rule, @count, question.condition) }
   // Every condition that has a pair is asked about, unless the inherited set shows it.
@@ -29,6 +33,12 @@ pub type Round {
   claim every question in @questions {
     if question.answer is some(pair) { isolates(@rule, pair, question.condition) }
   }
+
+// Whether the first `count` conditions include all of the rule's, and stop at its last.
+spec fn covers(count: ConditionCount, rule: Rule) -> Bool {
+  (count == 1 or times_written(rule, count - 1) > 0)
+    and every condition: Condition { times_written(rule, condition) == 0 or condition < count }
+}
 
 spec fn has_pair(rule: Rule, count: ConditionCount, condition: Condition) -> Bool {
   any pair: Pair { pair.fits(count) and isolates(rule, pair, condition) }
@@ -72,7 +82,7 @@ spec fn shows(test_set: [Case], rule: Rule, condition: Condition) -> Bool {
 }
 
 pub fn Round.new(take rule: Rule, take inherited: List<Case>) -> Round {
-  claim result.rule == rule and result.inherited == inherited and result.covers_rule()
+  claim result.rule == rule and result.inherited == inherited and result.covers_rule
 
   // It asks about just those conditions that can be shown, and haven't been.
   claim every condition: Condition {
@@ -108,11 +118,9 @@ fn Round.on_first(count: ConditionCount, take rule: Rule, take inherited: List<C
     }
   }
 
-  Round { rule, count, inherited, questions }
+  covers_rule = count == rule.condition_count()
+  Round { rule, count, covers_rule, inherited, questions }
 }
-
-// Only a damaged save can give a round the wrong count.
-pub fn Round.covers_rule(self) -> Bool { @count == @rule.condition_count() }
 
 pub fn Round.is_open(self, condition: Condition) -> Bool { @questions.has(Question { condition }) }
 
@@ -166,7 +174,7 @@ pub type Standing = open | answered(Pair) | inherited(Pair) | impossible
 
 pub fn Round.standing(self, condition: Condition) -> Standing {
   // She's told that a condition can't be shown just when that's so.
-  claim if @covers_rule() {
+  claim if @covers_rule {
     (result is :impossible) == not can_be_shown(@rule, condition)
   } by {
     truth_table_is_enough(@rule, @count, condition)

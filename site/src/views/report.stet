@@ -7,7 +7,7 @@ import ../session
 // A verdict stays while the switches are being put right, but fades to show that it's old.
 pub view Report() {
   <div role="status">
-    if session.exercise.last_run is some(run) {
+    if session.exercise.reported_run() is some(run) {
       feedback = explain(session.round.rule, run)
       <div class="report report-{feedback.tone.name}" class.stale={session.current_run is none}>
         match feedback.tone {

@@ -1,0 +1,48 @@
+import ./helpers { case_of, rule_of }
+
+// The colleague has shown A, and B has no pair. She has shown C, taken a hint for D and missed it.
+fn half_done() -> Exercise {
+  inherited = [case_of("F"), case_of("T")]
+  var exercise = Exercise(:oil, Round(rule_of("A or (A and B) or C or D or E"), inherited))
+  exercise.flip(2, :second)
+  _ = exercise.run()
+  exercise.turn_to(3)
+  exercise.take_hint()
+  exercise.flip(3, :second)
+  _ = exercise.run()
+  exercise
+}
+
+test "the bench turns only to a condition that's open" {
+  var exercise = half_done()
+  exercise.turn_to(each(0, 1, 2, 3, 5))
+  expect exercise == half_done()
+  exercise.turn_to(4)
+  expect exercise.focus == 4 and exercise.last_run is none
+  expect exercise.bench == Pair { first: case_of("FFTT"), second: case_of("FFTT") }
+}
+
+test "a save that contradicts itself is refused" {
+  saved = json.encode(half_done())
+  expect json.try_decode<Exercise>(saved) == half_done()
+  (right, wrong) = each(
+    (`"count":5`, `"count":4`),
+    (`"count":5`, `"count":6`),
+    (`"focus":3`, `"focus":0`),
+    (`"focus":3`, `"focus":1`),
+    (`"focus":3`, `"focus":5`),
+    (`"stumbled":[3]`, `"stumbled":[]`),
+    (`"same_outcome":3`, `"counts":3`),
+  )
+
+  expect json.try_decode<Exercise>(saved.replace(right, wrong)) is none
+}
+
+test "a verdict that was saved for another rule isn't shown, and costs no point" {
+  saved = json.encode(half_done()).replace("or C", "or not C")
+  var exercise = json.decode<Exercise>(saved)
+  expect half_done().reported_run()?.verdict == :same_outcome(3)
+  expect exercise.reported_run() is none
+  run = exercise.run()
+  expect run?.verdict == :counts(3) and exercise.round.points() == 2
+}
