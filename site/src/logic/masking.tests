@@ -1,4 +1,8 @@
+import random
+import ./cases { all_cases, conditions }
 import ./helpers { case_of, pair_of, rule_of }
+import ./nesting { Nesting }
+import ./writer { Style, write_rule }
 
 fn maskers(rule: Str, first: Str, second: Str, condition: Condition) -> List<Rule> {
   masks(rule_of(rule), pair_of(first, second), condition).map(mask => mask.other)
@@ -26,6 +30,60 @@ test "a condition that appears twice can cancel itself out, with nothing masking
 
 test "a repeated condition isn't masked if one of its paths is open" {
   expect maskers("(A and B) or (not A and C)", "FTF", "TTF", 0).is_empty()
+}
+
+test "each input that holds a gate is a mask, from left to right" {
+  expect maskers("A or B or C or D", "TFFT", "TTFT", 1) == [rule_of("A"), rule_of("D")]
+}
+
+// Every part of a rule, by its place.
+fn parts_of(rule: Rule) -> Map<Place, Rule> {
+  var parts = Map<Place, Rule>(), waiting: List<(Place, Rule)> = [([], copy rule)]
+  while waiting.pop() is some((place, part)) {
+    if part is :negation(inner) { waiting.push((place + [0], copy inner)) }
+    if part is :group(_, inputs) {
+      for i, input in inputs { waiting.push((place + [i], copy input)) }
+    }
+
+    parts[place] = part
+  }
+
+  parts
+}
+
+test "a miss's masks are those that a look at every part of the rule finds" (
+  seed: Int,
+  style: Style,
+  nesting: Nesting?,
+) {
+  set_time_limit(2m)
+  var rng = random.new(seed)
+  written = write_rule(edit rng, style, nesting)
+  parts = parts_of(written.rule)
+  for condition in conditions(written.count) {
+    for case in rng.sample(all_cases(written.count), 4) {
+      pair = Pair.flipping(case, condition)
+      if written.rule.outcome(pair.first) != written.rule.outcome(pair.second) { continue }
+
+      var expected = List<Meeting>()
+      for other_place, other in parts {
+        if other_place.is_empty() or other.uses(condition) { continue }
+        gate_place: Place = other_place[..other_place.size - 1]
+        :group(gate, inputs) = parts[gate_place] else continue
+        tested = inputs.first_where(input => input.uses(condition)) else continue
+        if other.outcome(case) != (gate is :any_of) { continue }
+        is_negated =
+          not gate_place.is_empty() and parts[gate_place[..gate_place.size - 1]] is :negation(_)
+        expected.push(Meeting { gate, is_negated, tested, other, gate_place, other_place })
+      }
+
+      found = masks(written.rule, pair, condition)
+      expect found.size == expected.size and expected.all(mask => found.has(mask))
+      if not written.rule.repeats(condition) {
+        expect expected.all(mask => mask.gate_place.size <= found[0].gate_place.size)
+      }
+    }
+  }
 }
 
 expect causes(rule_of("A or B"), case_of("TF")) == [0]

@@ -24,6 +24,11 @@ pub spec fn is_true(rule: Rule, case: Case) -> Bool {
   }
 }
 
+pub proof fn one_input_decides(gate: Gate, parts: List<Rule>, case: Case) {
+  claim (is_true(:group(gate, parts), case) == gate.deciding)
+    == any part in parts { is_true(part, case) == gate.deciding }
+}
+
 pub fn Rule.outcome(self, case: Case) -> Bool {
   claim result == is_true(self, case)
 
