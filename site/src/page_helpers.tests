@@ -13,9 +13,11 @@ import ./logic/rule { Rule }
 pub fn open_on(text: Str, inherited: List<Text> = []) -> BrowserTab {
   rule = rule_of(text)
   round = Round(rule, inherited.map(case => case_of(case)))
-  tab = open_blank_tab()
-  tab.store(:local, "drill", json.encode(Drill { seed: 7, exercise: Exercise(:ignition, round) }))
+  var drill = Drill(7)
+  drill.exercise = Exercise(:ignition, round)
 
+  tab = open_blank_tab()
+  tab.store(:local, "drill", json.encode(drill))
   tab.visit("/")
   tab
 }

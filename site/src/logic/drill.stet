@@ -6,23 +6,28 @@ import ./colleague { unfinished_set }
 import ./exercise { Exercise }
 import ./masking { masks }
 import ./nesting { Nesting, nestings_around }
-import ./round { Round, earns_point }
-import ./rule { Rule }
+import ./pairs { isolates, misses }
+import ./round { Round, earns_point, open_is_written }
+import ./rule { Rule, times_written }
 import ./stages { Stage, rounds_per_stage }
 import ./systems { System }
 import ./writer { write_rule }
-import ./watch_list { WatchList }
+import ./watch_list { Trap, WatchList }
 
-pub data Drill {
-  seed: u32,
-  exercise: Exercise,
-  stage: Stage = :idle,
-  round_number: Int = 1,
-  finished: Map<Stage, Int> = Map(),
-  watch_list: WatchList = WatchList {},
-  points: Int = 0,
-  first_tries: Int = 0,
+pub type Drill {
+  pub readonly seed: u32,
+  pub exercise: Exercise,
+  pub readonly stage: Stage = :idle,
+  pub readonly round_number: Int = 1,
+  pub readonly finished: Map<Stage, Int> = Map(),
+  pub readonly watch_list: WatchList = WatchList {},
+  pub readonly points: Int = 0,
+  pub readonly first_tries: Int = 0,
 }
+  // Only a run changes the score, or what's on the list and how near it is to being cleared.
+  claim every pub method except [run] {
+    @points == old @points and @watch_list.has_progress_of(old @watch_list)
+  }
 
 pub Drill is Json
 
@@ -34,17 +39,71 @@ pub fn Drill.is_course_complete(self) -> Bool {
   Stage.all.all(stage => stage is :cruise or @finished_in(stage) >= rounds_per_stage)
 }
 
+// Whether the bench shows an open condition through this nesting, at the first try and with no
+// hint.
+spec fn is_clean_pass(exercise: Exercise, nesting: Nesting) -> Bool {
+  any condition: Condition {
+    exercise.round.is_open(condition)
+      and isolates(exercise.round.rule, exercise.bench, condition)
+      and is_first_try_through(exercise, condition, nesting)
+  }
+}
+
+spec fn is_first_try_through(exercise: Exercise, condition: Condition, nesting: Nesting) -> Bool {
+  not exercise.stumbled.has(condition)
+    and not exercise.hinted.has(condition)
+    and times_written(exercise.round.rule, condition) <= 1
+    and nestings_around(exercise.round.rule, condition).has(nesting)
+}
+
 // Runs the two cases that are on the bench.
 pub fn Drill.run(edit self) {
   // The score doesn't depend on which valid pair it is, or on any earlier miss or hint.
   spec earns = earns_point(old @exercise.round, old @exercise.bench)
   claim @points == old @points + if earns { 1 } else { 0 }
 
+  // A new miss on an open condition puts its first mask's nesting on the list. Only a repeated
+  // condition can miss without a mask.
+  spec before = old @exercise
+  spec rule = before.round.rule
+  claim every condition: Condition {
+    if before.current_run() is none
+        and before.round.is_open(condition)
+        and misses(rule, before.bench, condition) {
+      match masks(rule, before.bench, condition).first() {
+        some(mask) => @watch_list.was_missed(Nesting.at(mask), @round_number)
+        none => times_written(rule, condition) > 1
+      }
+    }
+  }
+
+  // No nesting leaves the list. A clean pass brings it one nearer to being cleared, unless this
+  // rule has already given it a miss or a pass, and nothing else does.
+  claim every at, was in old @watch_list.traps {
+    @watch_list.traps.get(at) is some(now)
+      and now.nesting == was.nesting
+      and if was.passes < 2
+          and was.scored_in != @round_number
+          and is_clean_pass(before, was.nesting) {
+            now.passes == was.passes + 1 and now.scored_in == @round_number
+          } else {
+            now == was or (now.passes == 0 and now.scored_in == @round_number)
+          }
+  }
+
   run = @exercise.run() else return
   if not run.was_open { return }
   match run.verdict {
-    :counts(condition) => @credit(condition)
+    :counts(condition) => {
+      prove every other: Condition { isolates(rule, before.bench, other) == (other == condition) }
+      prove every nesting: Nesting {
+        is_clean_pass(before, nesting) == is_first_try_through(@exercise, condition, nesting)
+      }
+
+      @credit(condition)
+    }
     :same_outcome(condition) => {
+      proof open_is_written(before.round, condition)
       mask = masks(@exercise.round.rule, run.pair, condition).first() else return
       @watch_list.record_miss(Nesting.at(mask), @round_number)
     }
@@ -53,7 +112,16 @@ pub fn Drill.run(edit self) {
 }
 
 fn Drill.credit(edit self, condition: Condition) {
-  claim @points == old @points + 1
+  claim @points == old @points + 1 and @round_number == old @round_number
+  claim every at, was in old @watch_list.traps {
+    if was.passes < 2
+        and was.scored_in != @round_number
+        and is_first_try_through(old @exercise, condition, was.nesting) {
+      @watch_list.traps.get(at) == Trap { ..was, passes: was.passes + 1, scored_in: @round_number }
+    } else {
+      @watch_list.traps.get(at) == was
+    }
+  }
 
   @points += 1
   if @exercise.round.is_finished() { @finished.get_or_insert(@stage, 0) += 1 }

@@ -82,6 +82,35 @@ test "an unfinished round has no next round" {
   expect drill == drill_on("A and (B or C)")
 }
 
+type Slip = nothing | hint | masked | same_cases | several_differ | masked_on_another
+
+test "a pair is a pass only if no miss or hint on its condition came before it" {
+  slip = each(
+    Slip.nothing, Slip.hint, Slip.masked, Slip.same_cases, Slip.several_differ,
+    Slip.masked_on_another,
+  )
+  var drill = drill_on("(A or B) and not C")
+
+  // The misses below are at other nestings, so they don't touch this one's passes themselves.
+  watched = nestings_around(rule_of("(A or B) and not C"), 0)[1]
+  drill.watch_list.record_miss(watched, 0)
+  match slip {
+    :nothing => {}
+    :hint => drill.exercise.take_hint()
+    :masked => try_pair(edit drill, pair_of("FTF", "TTF"))
+    :same_cases => try_pair(edit drill, pair_of("FFF", "FFF"))
+    :several_differ => try_pair(edit drill, pair_of("FFF", "TTF"))
+    :masked_on_another => try_pair(edit drill, pair_of("FFF", "FFT"))
+  }
+
+  // Turning away and back doesn't give the first try back.
+  drill.exercise.turn_to(1)
+  try_pair(edit drill, pair_of("FFF", "TFF"))
+  earned = if slip is :nothing | :masked_on_another { 1 } else { 0 }
+  expect drill.watch_list.traps[0].passes == earned
+  expect drill.points == 1 and drill.first_tries == earned
+}
+
 test "going round a nesting by a repeated condition's other path isn't a pass" {
   var drill = drill_on("(A and not B) or (A and C)")
   avoided = nestings_around(rule_of("A and not B"), 0)[0]

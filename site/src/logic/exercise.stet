@@ -3,7 +3,7 @@ import json { Json }
 import ./cases { Case, Condition }
 import ./masking { Meeting }
 import ./nesting { Nesting }
-import ./pairs { Pair, Verdict, isolates, judge }
+import ./pairs { Pair, Verdict, differs_only_in, isolates, judge, misses }
 import ./round { Round }
 import ./rule { Rule, times_written }
 import ./systems { System }
@@ -140,12 +140,31 @@ pub fn Exercise.turn_to(edit self, condition: Condition) {
 }
 
 pub fn Exercise.take_hint(edit self) {
+  claim @hinted.has(@focus)
+
   @hinted.add(@focus)
   @stumbled.add(@focus)
 }
 
 // Returns none if these cases have just been run, so that one miss isn't counted twice.
 pub fn Exercise.run(edit self) -> Run? {
+  claim @bench == old @bench and @round.rule == old @round.rule and identical(@hinted, old @hinted)
+  claim if result is some(run) {
+    run.pair == @bench and run.verdict == judge(@round.rule, @bench)
+  }
+
+  claim every condition: Condition {
+    if result is some(run) and differs_only_in(@bench, condition) {
+      run.was_open == (old @round).is_open(condition)
+    }
+  }
+
+  // A miss costs its condition's first try, and a pair that counts costs none.
+  claim if judge(@round.rule, @bench) is :counts(_) { identical(@stumbled, old @stumbled) }
+  claim every condition: Condition {
+    if result is not none and misses(@round.rule, @bench, condition) { @stumbled.has(condition) }
+  }
+
   if @current_run() is not none { return none }
 
   differences = @bench.differences()

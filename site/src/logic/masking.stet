@@ -1,6 +1,6 @@
 // Finds where another condition masks the one that's being tested.
 import ./cases { Case, Condition }
-import ./pairs { Pair, differs_only_in, isolates }
+import ./pairs { Pair, differs_only_in, isolates, misses }
 import ./rule {
   Gate, Place, Rule, is_true, one_input_decides, only_its_conditions_matter, times_written,
 }
@@ -22,11 +22,6 @@ spec fn holds_gate(meeting: Meeting, pair: Pair) -> Bool {
     :all_of => not is_true(meeting.other, pair.first) and not is_true(meeting.other, pair.second)
     :any_of => is_true(meeting.other, pair.first) and is_true(meeting.other, pair.second)
   }
-}
-
-// Only this condition differs, and yet the outcome stays the same.
-pub spec fn misses(rule: Rule, pair: Pair, condition: Condition) -> Bool {
-  differs_only_in(pair, condition) and is_true(rule, pair.first) == is_true(rule, pair.second)
 }
 
 pub fn Meeting.blocks(self, pair: Pair) -> Bool {

@@ -11,6 +11,11 @@ pub spec fn isolates(rule: Rule, pair: Pair, condition: Condition) -> Bool {
   differs_only_in(pair, condition) and is_true(rule, pair.first) != is_true(rule, pair.second)
 }
 
+// Only this condition differs, and yet the outcome stays the same.
+pub spec fn misses(rule: Rule, pair: Pair, condition: Condition) -> Bool {
+  differs_only_in(pair, condition) and is_true(rule, pair.first) == is_true(rule, pair.second)
+}
+
 pub spec fn differs_only_in(pair: Pair, condition: Condition) -> Bool {
   every other: Condition {
     (pair.first.is_on(other) != pair.second.is_on(other)) == (other == condition)
@@ -45,8 +50,8 @@ pub fn judge(rule: Rule, pair: Pair) -> Verdict {
     (result == :counts(condition)) == isolates(rule, pair, condition)
   }
 
-  claim if result is :same_outcome(condition) {
-    differs_only_in(pair, condition) and is_true(rule, pair.first) == is_true(rule, pair.second)
+  claim every condition: Condition {
+    (result == :same_outcome(condition)) == misses(rule, pair, condition)
   }
 
   claim (result is :identical_cases) == (pair.first == pair.second)

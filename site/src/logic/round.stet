@@ -1,6 +1,6 @@
 // One rule, the conditions that are asked about it, and the credit for showing them.
 import ./cases { Case, Condition, ConditionCount, conditions }
-import ./pairs { Pair, Verdict, find_pair, find_pair_among, isolates, judge }
+import ./pairs { Pair, Verdict, differs_only_in, find_pair, find_pair_among, isolates, judge }
 import ./rule { Rule, only_its_conditions_matter, times_written }
 
 // `answer` is the pair by which the trainee showed the condition, once she has.
@@ -123,6 +123,20 @@ fn Round.on_first(count: ConditionCount, take rule: Rule, take inherited: List<C
 }
 
 pub fn Round.is_open(self, condition: Condition) -> Bool { @questions.has(Question { condition }) }
+
+pub proof fn open_is_written(round: Round, condition: Condition) {
+  require round.is_open(condition)
+
+  claim times_written(round.rule, condition) > 0
+
+  prove every pair: Pair {
+    if times_written(round.rule, condition) == 0 and differs_only_in(pair, condition) {
+      not isolates(round.rule, pair, condition)
+    }
+  } by {
+    only_its_conditions_matter(round.rule, pair.first, pair.second)
+  }
+}
 
 pub fn Round.points(self) -> Int { @questions.count(question => question.answer is not none) }
 

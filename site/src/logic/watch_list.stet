@@ -23,9 +23,23 @@ pub fn WatchList.is_due(self, nesting: Nesting) -> Bool {
   @traps.any(trap => trap.nesting == nesting and not trap.is_cleared())
 }
 
+// Whether the nesting fooled her in this round, and so needs all of its passes from later ones.
+pub spec fn WatchList.was_missed(self, nesting: Nesting, round: Int) -> Bool {
+  any trap in @traps {
+    trap.nesting == nesting and trap.passes == 0 and trap.scored_in == round
+  }
+}
+
+pub spec fn WatchList.has_progress_of(self, earlier: WatchList) -> Bool {
+  @traps.size == earlier.traps.size and every at, trap in earlier.traps {
+    @traps[at] == Trap { ..trap, dealt_in: @traps[at].dealt_in }
+  }
+}
+
 pub fn WatchList.record_miss(edit self, nesting: Nesting, round: Int) {
-  claim @is_due(nesting)
+  claim @is_due(nesting) and @was_missed(nesting, round)
   claim every trap in old @traps { trap.is_cleared() or @is_due(trap.nesting) }
+  claim every at, trap in old @traps { trap.nesting == nesting or @traps.get(at) == trap }
 
   if @traps.find_where(trap => trap.nesting == nesting) is some(at) {
     @traps[at] = Trap { ..@traps[at], misses: @traps[at].misses + 1, passes: 0, scored_in: round }
@@ -37,6 +51,15 @@ pub fn WatchList.record_miss(edit self, nesting: Nesting, round: Int) {
 // Notes that the trainee got through these nestings at the first try. A nesting earns at most one
 // pass in a round, and none in a round where it has already fooled her.
 pub fn WatchList.record_pass(edit self, nestings: [Nesting], round: Int) {
+  claim @traps.size == old @traps.size
+  claim every at, trap in old @traps {
+    if trap.passes < 2 and trap.scored_in != round and nestings.has(trap.nesting) {
+      @traps.get(at) == Trap { ..trap, passes: trap.passes + 1, scored_in: round }
+    } else {
+      @traps.get(at) == trap
+    }
+  }
+
   for edit trap in @traps {
     if trap.is_cleared() or trap.scored_in == round or not nestings.has(trap.nesting) { continue }
     trap.passes += 1
@@ -48,6 +71,21 @@ pub fn WatchList.record_pass(edit self, nestings: [Nesting], round: Int) {
 pub fn WatchList.deal(edit self, round: Int) -> Nesting? {
   claim (result is none) == (old @traps).all(trap => trap.is_cleared())
   claim if result is some(nesting) { (old self).is_due(nesting) }
+
+  // They take turns. None that's due was dealt longer ago, and this one goes to the back.
+  claim if result is some(nesting) {
+    any at, chosen in old @traps {
+      chosen.nesting == nesting
+        and @traps.get(at)?.dealt_in == round
+        and every trap in old @traps { trap.is_cleared() or chosen.dealt_in <= trap.dealt_in }
+    }
+  }
+
+  claim @traps.size == old @traps.size
+  claim every at, trap in old @traps {
+    @traps.get(at)
+      == Trap { ..trap, dealt_in: if result == trap.nesting { round } else { trap.dealt_in } }
+  }
 
   next = try @traps.filter(trap => not trap.is_cleared()).min_by(trap => trap.dealt_in)
   for edit trap in @traps {
