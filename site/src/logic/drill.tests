@@ -1,3 +1,4 @@
+import ./cases { all_cases }
 import ./helpers { pair_of, rule_of }
 import ./pairs { Pair, find_pair }
 
@@ -137,4 +138,89 @@ test "a drill that the first version saved in the middle of a handover loses not
     + `,"misses":2,"passes":0,"scored_in":2,"dealt_in":2}]},"points":4,"first_tries":2}`
 
   expect json.encode(json.decode<Drill>(saved)) == saved
+}
+
+// The README's rules for the score and the list, kept as plainly as possible. For each nesting that
+// has fooled her, `passed_in` has the rules that she has passed it in since.
+type Model {
+  points: Int = 0,
+  first_tries: Int = 0,
+  spoiled: Set<(Int, Condition)> = Set(),
+  missed_in: Map<Nesting, Int> = Map(),
+  passed_in: Map<Nesting, Set<Int>> = Map(),
+}
+
+fn Model.miss(edit self, number: Int, rule: Rule, pair: Pair, condition: Condition) {
+  @spoiled.add((number, condition))
+  mask = masks(rule, pair, condition).first() else return
+  @missed_in[Nesting.at(mask)] = number
+  @passed_in[Nesting.at(mask)] = Set()
+}
+
+fn Model.show(edit self, number: Int, rule: Rule, condition: Condition) {
+  @points += 1
+  if @spoiled.has((number, condition)) { return }
+  @first_tries += 1
+  for nesting, missed in @missed_in {
+    is_through = not rule.repeats(condition) and nestings_around(rule, condition).has(nesting)
+    if is_through and missed < number { @passed_in[nesting].add(number) }
+  }
+}
+
+// A move's `choice` picks one of the open conditions, and its `row` one of that condition's pairs.
+type Move = show(choice: u8, row: u8) | miss(choice: u8, row: u8) | hint(choice: u8)
+type Moves = List<Move> where it.size <= 8
+type Sitting = List<(Moves, Stage)> where it.size <= 6
+
+fn play(edit drill: Drill, edit model: Model, move: Move) {
+  (round, number) = (copy drill.exercise.round, drill.round_number)
+  open = round.questions.filter(question => question.answer is none)
+  if open.is_empty() { return }
+  match move {
+    :hint(choice) => {
+      condition = open[choice % open.size].condition
+      drill.exercise.turn_to(condition)
+      drill.exercise.take_hint()
+      model.spoiled.add((number, condition))
+    }
+    :show(choice, row) | :miss(choice, row) => {
+      condition = open[choice % open.size].condition
+      is_valid = move is :show(_, _)
+      pairs = all_cases(round.count)
+        .map(case => Pair.flipping(case, condition))
+        .filter(it => (round.rule.outcome(it.first) != round.rule.outcome(it.second)) == is_valid)
+      if pairs.is_empty() { return }
+
+      pair = pairs[row % pairs.size]
+      try_pair(edit drill, pair)
+      if is_valid {
+        model.show(number, round.rule, condition)
+      } else {
+        model.miss(number, round.rule, pair, condition)
+      }
+    }
+  }
+}
+
+test "any sitting agrees with a plain model, and can be reloaded at each move" (
+  seed: u32,
+  sitting: Sitting,
+) {
+  set_time_limit(2m)
+  var drill = Drill(seed), model = Model {}
+  for (moves, next_stage) in sitting {
+    for move in moves {
+      play(edit drill, edit model, move)
+      expect json.try_decode<Drill>(json.encode(drill)) == drill
+      expect drill.points == model.points and drill.first_tries == model.first_tries
+      expect drill.watch_list.traps.map(trap => (trap.nesting, Int(trap.passes)))
+        == model.passed_in.map((nesting, rules) => (nesting, min(rules.size, 2)))
+    }
+
+    drill.start_round(next_stage)
+    expect match drill.exercise.returning {
+      some(nesting) => model.passed_in[nesting].size < 2
+      none => model.passed_in.all((_, rules) => rules.size >= 2)
+    }
+  }
 }
