@@ -54,6 +54,14 @@ test "a hint costs no credit, but the pair isn't a first try" {
   expect tab.count(css(".hint")) == 0
 }
 
+test "the prompt and the hint are about the condition in hand" {
+  tab = open_on("(A or B) and not C")
+  tab.click("Work on C")
+  tab.click("Hint")
+  expect tab.has_text(css(".report"), "differ only in C and")
+  expect tab.texts(css(".hint")) == ["In both cases, keep “A or B” true. Let only C differ."]
+}
+
 test "the largest rule and its test set fit a phone and a laptop" {
   set_time_limit(2m)
   tab = open_on("not (A or (not B and not (C or D))) and (E or not G)")

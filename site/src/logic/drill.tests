@@ -62,6 +62,32 @@ test "the nesting that fooled her is asked about in the next two rules" (seed: u
   expect drill.exercise.returning is none
 }
 
+test "each stage's rules have what it teaches" (seed: u32) {
+  set_time_limit(2m)
+  var drill = Drill(seed)
+  for count in [3, 3, 3, 4, 4, 5, 4, 5, 3, 4] {
+    rule = copy drill.exercise.round.rule
+    expect drill.exercise.round.count == count
+    expect rule.notation().contains("not") == (drill.stage != :idle)
+    expect (rule.inputs().size > count) == (drill.stage == :crosswind)
+    finish_round(edit drill)
+    drill.go_on()
+  }
+}
+
+test "the course stays complete when a stage is played again" {
+  var drill = Drill(1)
+  for _ in 0..10 {
+    expect not drill.is_course_complete()
+    finish_round(edit drill)
+    drill.go_on()
+  }
+
+  drill.start_round(:idle)
+  finish_round(edit drill)
+  expect drill.is_course_complete()
+}
+
 test "running a pair twice counts once" {
   var drill = drill_on("A and (B or C)")
   for _ in 0..2 { try_pair(edit drill, pair_of("FFF", "TFF")) }

@@ -46,3 +46,23 @@ test "a verdict that was saved for another rule isn't shown, and costs no point"
   run = exercise.run()
   expect run?.verdict == :counts(3) and exercise.round.points() == 2
 }
+
+test "a review can't be skipped, changed once it's checked, or gone back to" {
+  var exercise = Exercise(:oil, Round(rule_of("A and B"), [case_of("TT")]))
+  exercise.finish_review()
+  exercise.suspect(0, true)
+  exercise.check_review()
+  exercise.suspect(1, true)
+  expect exercise.phase == :reviewed and exercise.suspects == Set.of([0])
+  exercise.finish_review()
+  exercise.check_review()
+  expect exercise.phase == :testing
+}
+
+test "starting from a row after a success turns to the next condition" {
+  var exercise = Exercise(:oil, Round(rule_of("A or B"), []))
+  exercise.flip(0, :second)
+  _ = exercise.run()
+  exercise.start_from(case_of("FF"))
+  expect exercise.focus == 1 and exercise.reported_run() is none
+}

@@ -7,7 +7,7 @@ test "she finds the gaps in a colleague's set, and then completes it" {
   tab = open_on("A and (B or C)", inherited: ["TTT", "FTT", "TFT", "FFF"])
   expect rows_of(tab, ".handover") == ["1TTTT", "2FTTF", "3TFTT", "4FFFF"]
   expect tab.is_disabled("Check my review") and not tab.is_visible("Run both cases")
-  expect tab.count(css(".tested")) == 0
+  expect tab.count(css(".tested, .impossible")) == 0
   for name in ["A", "B", "C", "C"] { tab.click("{name} has no pair") }
   tab.reload()
   tab.click("Check my review")
@@ -32,6 +32,7 @@ test "she finds the gaps in a colleague's set, and then completes it" {
 test "a condition that can't be shown is explained, and is never asked about" {
   tab = open_on("A or (A and B) or C", inherited: ["FFF", "TFF"])
   expect tab.is_disabled("B has no pair") and tab.has_text(css(".impossible"), "B can’t be shown")
+  expect tab.count(css(".impossible")) == 1
   tab.click("C has no pair")
   tab.click("Check my review")
   tab.click("Fill the gaps")

@@ -49,6 +49,11 @@ test "each mask is explained" {
   ]
 }
 
+test "a third mask is explained too" {
+  expect report_on("((A or B) and C) or D", "FTFT", "TTFT")[1]
+    .ends_with("where C is false. It’s also masked at an “or”, where D is true.")
+}
+
 test "a condition that cancels itself out isn't blamed on another" {
   expect report_on("(A and B) or (not A and C)", "FTT", "TTT")[0] == "A cancelled itself out"
 }
