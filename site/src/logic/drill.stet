@@ -140,6 +140,9 @@ pub fn Drill.next_stage(self) -> Stage {
 
 // Goes on from a checked review to the bench, or from a success to the next condition or rule.
 pub fn Drill.go_on(edit self) {
+  // It never takes away a rule that she hasn't finished.
+  claim (old @exercise.round).is_finished() or @exercise.round == old @exercise.round
+
   @exercise.finish_review()
   if @exercise.round.is_open(@exercise.focus) { return }
   if @exercise.round.first_open() is some(next) {
@@ -150,6 +153,12 @@ pub fn Drill.go_on(edit self) {
 }
 
 pub fn Drill.start_round(edit self, stage: Stage) {
+  // While any nesting is due, one of those is what the new rule is to be built around.
+  claim match @exercise.returning {
+    some(nesting) => (old @watch_list).is_due(nesting)
+    none => every trap in old @watch_list.traps { trap.passes == 2 }
+  }
+
   @stage = stage
   @round_number += 1
   returning = @watch_list.deal(@round_number)

@@ -1,8 +1,8 @@
 // Hints, which say what the rest of a rule has to be for a condition to get through.
 import ./cases { Condition, ConditionCount, conditions, letter }
 import ./masking { meetings }
-import ./pairs { find_pair }
-import ./rule { Rule }
+import ./pairs { Pair, differs_only_in, find_pair, isolates }
+import ./rule { Rule, is_true, times_written }
 
 type Need { part: Rule, value: Bool }
 
@@ -12,6 +12,14 @@ pub fn hint(rule: Rule, count: ConditionCount, condition: Condition) -> Text {
 }
 
 fn needs(rule: Rule, count: ConditionCount, condition: Condition) -> List<Need> {
+  // For a condition that's written once, a pair counts if it follows the hint.
+  claim every pair: Pair {
+    if times_written(rule, condition) == 1 and differs_only_in(pair, condition) {
+      isolates(rule, pair, condition)
+        or any need in result { is_true(need.part, pair.first) != need.value }
+    }
+  }
+
   if not rule.repeats(condition) {
     return meetings(rule, condition).map(it => Need { part: it.other, value: not it.gate.deciding })
   }

@@ -1,6 +1,6 @@
 import random
 import ./cases { all_cases }
-import ./pairs { Pair, judge }
+import ./pairs { judge }
 import ./writer { Style, write_rule }
 
 test "a hint can be followed, and any way of following it counts" (seed: Int, style: Style) {

@@ -172,7 +172,11 @@ pub fn Round.first_open(self) -> Condition? {
   @questions.first_where(question => question.answer is none)?.condition
 }
 
-pub fn Round.is_finished(self) -> Bool { @first_open() is none }
+pub fn Round.is_finished(self) -> Bool {
+  claim result == every question in @questions { question.answer is not none }
+
+  @first_open() is none
+}
 
 // The inherited cases, and then each new one from the trainee's answers.
 pub fn Round.test_set(self) -> List<Case> {
@@ -213,6 +217,10 @@ pub fn Round.shown_by(self, case: Case) -> List<Condition> {
 
 // The conditions that would change this case's outcome if they alone were flipped.
 pub fn Round.could_show(self, case: Case) -> List<Condition> {
+  claim every condition in 0..@count {
+    result.has(condition) == isolates(@rule, Pair.flipping(case, condition), condition)
+  }
+
   conditions(@count).filter(condition => judge(@rule, Pair.flipping(case, condition)) is :counts(_))
 }
 
