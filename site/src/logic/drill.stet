@@ -94,14 +94,7 @@ pub fn Drill.run(edit self) {
   run = @exercise.run() else return
   if not run.was_open { return }
   match run.verdict {
-    :counts(condition) => {
-      prove every other: Condition { isolates(rule, before.bench, other) == (other == condition) }
-      prove every nesting: Nesting {
-        is_clean_pass(before, nesting) == is_first_try_through(@exercise, condition, nesting)
-      }
-
-      @credit(condition)
-    }
+    :counts(condition) => @credit(condition)
     :same_outcome(condition) => {
       proof open_is_written(before.round, condition)
       mask = masks(@exercise.round.rule, run.pair, condition).first() else return

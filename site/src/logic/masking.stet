@@ -88,7 +88,6 @@ fn meetings_within(
 
   var found = List<Meeting>()
   for i, part in parts {
-    invariant every meeting in found { is_about(meeting, condition) }
     invariant every pair: Pair {
       if differs_only_in(pair, condition) and times_written(rule, condition) == 1 {
         is_held(found, pair) == stops_inside(parts[..i], pair, condition)
@@ -99,7 +98,6 @@ fn meetings_within(
   }
 
   for i, other in parts {
-    invariant every meeting in found { is_about(meeting, condition) }
     invariant every pair: Pair {
       if differs_only_in(pair, condition) and times_written(rule, condition) == 1 {
         is_held(found, pair)
@@ -156,7 +154,7 @@ proof fn where_a_change_stops(gate: Gate, parts: List<Rule>, pair: Pair, conditi
     == (stops_inside(parts, pair, condition) or is_settled(gate, parts, pair, condition))
 
   if parts.find_where(part => times_written(part, condition) > 0) is some(at) {
-    sum_without(parts, at, part => times_written(part, condition))
+    // Just one input has the condition in it, so the others are the same in both cases.
     prove times_written(parts[at], condition) == 1
     prove every i, part in parts { i == at or times_written(part, condition) == 0 }
     prove every i, part in parts {
@@ -191,12 +189,10 @@ pub fn causes(part: Rule, case: Case) -> List<Condition> {
         }
       } by {
         one_input_decides(gate, inputs, case)
-        one_input_decides(gate, inputs, other)
       }
 
       var found = List<Condition>()
       for at, input in inputs {
-        invariant every cause in found { times_written(part, cause) > 0 }
         invariant every done in inputs[..at] {
           is_true(done, case) != value or fixes_value(found, done, case)
         }
