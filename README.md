@@ -15,39 +15,50 @@ Read the rule, set the switches for two cases, and run them. A logic diagram sho
 change got. If another condition masked it, that condition and its gate turn red.
 
 - **Your misses come back.** The nesting that stopped your change goes on a list, and each new rule
-  is built around the one there that has waited longest. It's cleared once you get through it at
-  the first try, with no hint, in two later rules.
+  is built around one from there: one that hasn't come back yet, or else the one that came back
+  longest ago. It's cleared once you show a condition through it at the first try, with no hint, in
+  two later rules. A condition that's written twice doesn't count for that.
 - **The course** has five stages of two rules, and then endless practice. You can jump to any stage.
 - **In a handover,** you find the gaps in a colleague's test set and then fill them. Finding them
   isn't scored. You can build on the colleague's rows, or write both cases yourself.
 - **Later rules repeat a condition,** which can cancel itself out, or leave a condition with no
   pair at all. The page says so, and doesn't ask about that one.
 
-The ⓘ button lists the keys and lets you start over. Progress is kept in the browser.
+The ⓘ button lists the keys and lets you start over. Progress is kept in the browser, and a save
+that's damaged gives way to a new drill.
 
 ## The rules that it keeps
 
-These are **proved**, for every rule of up to six conditions.
+These are **proved**, for every rule of up to six conditions. A proof covers the calls that return,
+and none says what the page draws. What's in the last column is only tested.
 
-| Rule | Claims in site/src/logic |
-|-|-|
-| A pair counts when exactly one condition differs and the outcome changes, and only then. It doesn't matter which case is first. | `judge`, `order_makes_no_difference`, `Rule.outcome` |
-| Every condition that's asked about has such a pair in the truth table. Every condition that has one is asked about, unless the colleague's set already shows it. | `Round`, `Round.new` |
-| Any valid pair for a condition that's still open earns one point, whatever misses or hints came before. No other run earns any, and pressing Run again on the cases that were just run earns nothing. | `Round.submit`, `Drill.run` |
-| No mask is ever found in a pair that counts. | `masks` |
-| A miss that's recorded puts its nesting on the list, and takes no other off. While any there is uncleared, the list offers an uncleared one for the next rule. | `WatchList.record_miss`, `WatchList.deal` |
+| Proved | Claims in site/src/logic | Where it stops |
+|-|-|-|
+| A pair counts when exactly one condition differs and the outcome changes, and only then. It doesn't matter which case is first. | `judge`, `order_makes_no_difference`, `Rule.outcome` | That the rule is written out, and read back, as it's judged. |
+| Every condition that's asked about has such a pair in the truth table, including the one that the bench is turned to. The bench only turns to one that's still open. | `Round`, `Exercise`, `focus_has_a_pair` | Which open one it turns to. |
+| Every condition in the rule that has a pair is asked about once, unless the colleague's set already shows it. One is called impossible just when it has no pair. | `Round`, `Round.new`, `Round.standing`, `Exercise` | That a colleague's set has gaps. |
+| Any valid pair for a condition that's still open earns one point, whatever misses or hints came before, and closes that condition. Nothing else changes a drill's points. | `Round.submit`, `Drill.run`, `Drill` | The count of first tries, and progress through the stages. |
+| No move makes the two cases differ in a condition that the rule hasn't got. | `Exercise` | That each switch moves its own case. |
+| A pair that counts has no mask. If only one condition differs, it's written once, and the outcome stays the same, there's a mask. A mask never has that condition in it, and has the value that settles its gate in both cases. | `masks` | That all masks are found, the innermost first, and at the right gates. |
+| The conditions blamed for a mask are in it, and it can't be lifted without flipping one. | `causes` | That no more of its conditions are blamed than give it its value. |
+| A masked miss on an open condition puts its first mask's nesting on the list with no passes, unless those cases were just run. No nesting leaves the list. | `Drill.run`, `WatchList.record_miss`, `Drill` | Working out a mask's nesting, and whether the cases were just run. |
+| A nesting needs two passes. It gains one just when a condition that's written once is shown through it, with no hint or masked miss on that condition, and it has had no miss or pass in this rule. | `Drill.run`, `Drill`, `WatchList.record_pass`, `Exercise`, `Exercise.run`, `Exercise.take_hint` | Which nestings a condition goes through. That a run with no difference, or several, costs the first try too, and that nothing else does. |
+| While any nesting is uncleared, an uncleared one is chosen for the next rule, in turn. | `Drill.start_round`, `WatchList.deal` | That the rule really has it, and asks about a condition in it. All 144 nestings are tried at each size. The writer drafts rules until one will do, and isn't proved to stop. |
+| For a condition that's written once, any pair that follows the hint counts. | `needs` | That a hint can be followed, its wording, and hints for a repeated condition. |
+| A row of the truth table lists just the conditions that it can show. | `Round.could_show` | The same column in a test set. |
 
-These are **only tested**.
+These are **checked at run time**.
 
-- A pair that fails is blamed on the right conditions, and the right nesting is recorded. That a mask
-  is found at all is tried on the whole truth tables of generated rules.
-- A new rule really has the nesting that it's built around, and asks about a condition in it. All 144
-  nestings are tried at each size. The writer drafts rules until one will do, and it isn't proved
-  to stop.
-- Nestings take turns and get cleared, a colleague's set has gaps, and following a hint works.
-- The switches feed the rules above, and the page shows what those work out: the verdicts, the
-  diagram, the tables and the score. Page tests read these back, play the whole course, and try
-  reloads, two tabs, full or damaged storage, and a phone's width.
+- As a save is read, its answers are played again. It's refused if its count of conditions doesn't
+  fit its rule, or its bench is turned to a condition that isn't asked about. A saved verdict is
+  shown only if the rule still gives it. The rest is taken on trust, such as the score, the list and
+  the switches.
+- A new exercise has at least one question.
+
+The page itself is **only tested**. Page tests read back the verdicts, what turns red, the diagram,
+the tables and the score. They play the whole course, and try reloads, two tabs, a tab that's out of
+date, full or edited storage, and a phone's width. Below the page, generated sittings are compared
+with a plain model of the score and the list, and masks with a plain search of the rule.
 
 ## The code
 
