@@ -58,6 +58,19 @@ test "a condition that cancels itself out isn't blamed on another" {
   expect report_on("(A and B) or (not A and C)", "FTT", "TTT")[0] == "A cancelled itself out"
 }
 
+// B is false in every valid pair for A, and it's only C that has to move.
+test "a repeated condition's miss isn't blamed on a switch that's set right" {
+  tab = open_on("(A and B) or not (A and C)")
+  run_pair(tab, "FFF", "TFF")
+  expect tab.texts(css(".report strong")) == ["C masked A"]
+  expect tab.texts(css(".switches .culprit .letter")) == ["C"]
+  expect tab.name_of(css(".trap .pattern"))
+    == "Inside a negated “and”, a condition masks a condition."
+  tab.click("Flip C in both cases")
+  tab.click("Run both cases")
+  expect tab.is_visible("A matters by itself")
+}
+
 test "a pair with no difference, or several, is refused with the reason" {
   expect report_on("A and B", "TF", "TF")[0] == "The two cases are the same"
   expect report_on("A and B and C", "FFF", "TTT") == [
