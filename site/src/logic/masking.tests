@@ -2,7 +2,7 @@ import random
 import ./cases { all_cases, conditions }
 import ./helpers { case_of, pair_of, rule_of }
 import ./nesting { Nesting }
-import ./writer { Style, write_rule }
+import ./writer { RuleSize, Style, write_rule }
 
 fn maskers(rule: Str, first: Str, second: Str, condition: Condition) -> List<Rule> {
   masks(rule_of(rule), pair_of(first, second), condition).map(mask => mask.other)
@@ -82,6 +82,52 @@ test "a miss's masks are those that a look at every part of the rule finds" (
       if not written.rule.repeats(condition) {
         expect expected.all(mask => mask.gate_place.size <= found[0].gate_place.size)
       }
+    }
+  }
+}
+
+// The truth table's pairs for a condition, each in one order.
+fn pairs_for(rule: Rule, condition: Condition) -> List<Pair> {
+  all_cases(rule.condition_count())
+    .filter(case => not case.is_on(condition))
+    .map(case => Pair.flipping(case, condition))
+}
+
+fn is_valid(rule: Rule, pair: Pair) -> Bool {
+  rule.outcome(pair.first) != rule.outcome(pair.second)
+}
+
+// The valid pairs that she can get to from a miss by flipping red switches, with no flip to spare.
+fn repairs(miss: Pair, red: [Condition], valid: [Pair]) -> List<Pair> {
+  options = valid
+    .map(pair => (pair, Pair { first: miss.first, second: pair.first }.differences()))
+    .filter(((_, flips)) => flips.all(flip => red.has(flip)))
+
+  options
+    .filter(((_, flips)) => {
+      not options.any(((_, fewer)) => fewer.size < flips.size and fewer.all(it => flips.has(it)))
+    })
+    .map(((pair, _)) => pair)
+}
+
+test "no mask is named that she has to keep, or has no need to lift" (
+  seed: Int,
+  count: RuleSize,
+  nesting: Nesting?,
+) {
+  set_time_limit(2m)
+  var rng = random.new(seed)
+  written = write_rule(edit rng, Style { count, has_repeat: true }, nesting)
+  for condition in written.isolable() {
+    pairs = pairs_for(written.rule, condition)
+    valid = pairs.filter(pair => is_valid(written.rule, pair))
+    for miss in pairs.filter(pair => not valid.has(pair)) {
+      found = masks(written.rule, miss, condition)
+      expect found.all(mask => valid.any(pair => not mask.blocks(pair)))
+
+      // There are none if the condition cancels itself out once its masks are lifted.
+      ways = repairs(miss, found.flat_map(mask => causes(mask.other, miss.first)), valid)
+      expect ways.is_empty() or found.all(mask => ways.any(pair => not mask.blocks(pair)))
     }
   }
 }
