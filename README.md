@@ -22,7 +22,8 @@ change got. If another condition masked it, that condition and its gate turn red
 - **In a handover,** you find the gaps in a colleague's test set and then fill them. Finding them
   isn't scored. You can build on the colleague's rows, or write both cases yourself.
 - **Later rules repeat a condition,** which can cancel itself out, or leave a condition with no
-  pair at all. The page says so, and doesn't ask about that one.
+  pair at all. The page says so, and doesn't ask about that one. A repeated condition needs only one
+  of its two paths, so a mask on the other isn't blamed.
 
 The ⓘ button lists the keys and lets you start over. Progress is kept in the browser, and a save
 that's damaged gives way to a new drill.
@@ -39,7 +40,7 @@ and none says what the page draws. What's in the last column is only tested.
 | Every condition in the rule that has a pair is asked about once, unless the colleague's set already shows it. One is called impossible just when it has no pair. | `Round`, `Round.new`, `Round.standing`, `Exercise` | That a colleague's set has gaps. |
 | Any valid pair for a condition that's still open earns one point, whatever misses or hints came before, and closes that condition. Nothing else changes a drill's points. | `Round.submit`, `Drill.run`, `Drill` | The count of first tries, and progress through the stages. |
 | No move makes the two cases differ in a condition that the rule hasn't got. | `Exercise` | That each switch moves its own case. |
-| A pair that counts has no mask. If only one condition differs, it's written once, and the outcome stays the same, there's a mask. A mask never has that condition in it, and has the value that settles its gate in both cases. | `masks` | That all masks are found, the innermost first, and at the right gates. |
+| A pair that counts has no mask. If only one condition differs, it's written once, and the outcome stays the same, there's a mask. A mask never has that condition in it, and has the value that settles its gate in both cases. | `masks` | That all masks are found, the innermost first, and at the right gates. Which of a repeated condition's masks are to blame. |
 | The conditions blamed for a mask are in it, and it can't be lifted without flipping one. | `causes` | That no more of its conditions are blamed than give it its value. |
 | A masked miss on an open condition puts its first mask's nesting on the list with no passes, unless those cases were just run. No nesting leaves the list. | `Drill.run`, `WatchList.record_miss`, `Drill` | Working out a mask's nesting, and whether the cases were just run. |
 | A nesting needs two passes. It gains one just when a condition that's written once is shown through it, with no hint or masked miss on that condition, and it has had no miss or pass in this rule. | `Drill.run`, `Drill`, `WatchList.record_pass`, `Exercise`, `Exercise.run`, `Exercise.take_hint` | Which nestings a condition goes through. That a run with no difference, or several, costs the first try too, and that nothing else does. |
@@ -58,7 +59,8 @@ These are **checked at run time**.
 The page itself is **only tested**. Page tests read back the verdicts, what turns red, the diagram,
 the tables and the score. They play the whole course, and try reloads, two tabs, a tab that's out of
 date, full or edited storage, and a phone's width. Below the page, generated sittings are compared
-with a plain model of the score and the list, and masks with a plain search of the rule.
+with a plain model of the score and the list, and masks with a plain search of the rule and
+with its truth table.
 
 ## The code
 

@@ -27,7 +27,7 @@ spec fn holds_gate(meeting: Meeting, pair: Pair) -> Bool {
 pub fn Meeting.blocks(self, pair: Pair) -> Bool {
   claim result == holds_gate(self, pair)
 
-  @other.outcome(pair.first) == @gate.deciding and @other.outcome(pair.second) == @gate.deciding
+  stays_at(@gate.deciding, @other, pair)
 }
 
 // Everywhere that the condition could be masked, from the inside out.
@@ -42,8 +42,7 @@ pub fn meetings(rule: Rule, condition: Condition) -> List<Meeting> {
   meetings_within(rule, condition, [], false)
 }
 
-// Everywhere that this pair masks the condition. Its change stops at the first, and the later ones
-// would stop it too.
+// The masks that keep this pair from counting, from the inside out.
 pub fn masks(rule: Rule, pair: Pair, condition: Condition) -> List<Meeting> {
   // A pair that counts is never said to be masked.
   claim if isolates(rule, pair, condition) { result.is_empty() }
@@ -58,7 +57,50 @@ pub fn masks(rule: Rule, pair: Pair, condition: Condition) -> List<Meeting> {
 
   // A repeated condition may be blocked on one path, and still get through on the other.
   if rule.outcome(pair.first) != rule.outcome(pair.second) { return [] }
-  meetings(rule, condition).filter(meeting => meeting.blocks(pair))
+  held = meetings(rule, condition).filter(meeting => meeting.blocks(pair))
+  if not rule.repeats(condition) { return held }
+  held.filter(mask => is_to_blame(mask, held, rule, pair, condition))
+}
+
+// A repeated condition needs only one of its two paths, and opening both may make it cancel out. So
+// what happens at the gate where they join decides whether a mask on one of them is a fault.
+fn is_to_blame(
+  mask: Meeting,
+  held: [Meeting],
+  rule: Rule,
+  pair: Pair,
+  condition: Condition,
+) -> Bool {
+  for depth in 0..mask.gate_place.size {
+    some(:group(join, inputs)) = rule.part_at(mask.gate_place[..depth]) else continue
+    paths = inputs.filter(input => input.uses(condition))
+    if paths.size == 1 { continue }
+
+    // If neither path brings anything to the join, she may open either.
+    if paths.all(path => stays_at(not join.deciding, path, pair)) { return true }
+
+    // Otherwise a mask does harm only by making its path hold the join, which shuts out the other.
+    // It can't do that past a mask further out that sends the other value.
+    return held
+      .filter(it => it.gate_place.size > depth and mask.gate_place.starts_with(it.gate_place))
+      .all(it => value_sent(it, rule, depth) == join.deciding)
+  }
+
+  true
+}
+
+// The value that a mask sends on to the gate at this depth, if nothing between them holds it up.
+fn value_sent(mask: Meeting, rule: Rule, depth: Int) -> Bool {
+  var value = mask.gate.deciding
+  for between in depth..mask.gate_place.size {
+    if rule.part_at(mask.gate_place[..between]) is some(:negation(_)) { value = not value }
+  }
+
+  value
+}
+
+fn stays_at(value: Bool, part: Rule, pair: Pair) -> Bool {
+  part.outcome(pair.first) == value and part.outcome(pair.second) == value
 }
 
 spec fn is_about(meeting: Meeting, condition: Condition) -> Bool {

@@ -32,6 +32,20 @@ test "a repeated condition isn't masked if one of its paths is open" {
   expect maskers("(A and B) or (not A and C)", "FTF", "TTF", 0).is_empty()
 }
 
+test "only the masks that keep a repeated condition from the outcome are named" {
+  // One path is open, and it's stopped beyond the join, or at it.
+  expect maskers("((A and B) or (A and C)) and D", "FFTF", "TFTF", 0) == [rule_of("D")]
+  expect maskers("(A and B) or (A and C) or D", "FFTT", "TFTT", 0) == [rule_of("D")]
+
+  // One path holds the join, and then both do.
+  expect maskers("(A and B) or not ((A or C) and D)", "FFTF", "TFTF", 0) == [rule_of("D")]
+  expect maskers("(A or B) or not (A and C)", "FTF", "TTF", 0) == [rule_of("B"), rule_of("C")]
+
+  // Either of a path's two masks would make it hold the join.
+  expect maskers("(not (A and B) or C) or (not A and D)", "FFTF", "TFTF", 0)
+    == [rule_of("B"), rule_of("C")]
+}
+
 test "each input that holds a gate is a mask, from left to right" {
   expect maskers("A or B or C or D", "TFFT", "TTFT", 1) == [rule_of("A"), rule_of("D")]
 }
@@ -78,19 +92,28 @@ test "a miss's masks are those that a look at every part of the rule finds" (
       }
 
       found = masks(written.rule, pair, condition)
-      expect found.size == expected.size and expected.all(mask => found.has(mask))
       if not written.rule.repeats(condition) {
+        expect found.size == expected.size and expected.all(mask => found.has(mask))
         expect expected.all(mask => mask.gate_place.size <= found[0].gate_place.size)
+        continue
+      }
+
+      // A repeated condition needs only one of its paths. A mask is still named if no valid pair
+      // has it, or if it's the only one in the way, and none is named only if there's none at all.
+      expect found.size == expected.count(mask => found.has(mask))
+      expect found.is_empty() == expected.is_empty()
+      valid = pairs_for(written.rule, condition).filter(it => is_valid(written.rule, it))
+      if valid.is_empty() { continue }
+      for mask in expected {
+        ways = repairs(pair, causes(mask.other, case), valid)
+        if not ways.is_empty() or valid.all(it => not mask.blocks(it)) { expect found.has(mask) }
       }
     }
   }
 }
 
-// The truth table's pairs for a condition, each in one order.
 fn pairs_for(rule: Rule, condition: Condition) -> List<Pair> {
-  all_cases(rule.condition_count())
-    .filter(case => not case.is_on(condition))
-    .map(case => Pair.flipping(case, condition))
+  all_cases(rule.condition_count()).map(case => Pair.flipping(case, condition))
 }
 
 fn is_valid(rule: Rule, pair: Pair) -> Bool {

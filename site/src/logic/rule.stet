@@ -136,6 +136,15 @@ pub fn Rule.condition_count(self) -> ConditionCount {
 // `not` has position 0.
 pub type Place = List<Int>
 
+pub fn Rule.part_at(self, place: [Int]) -> Rule? {
+  [position, ..] = place else return self
+  match self {
+    :input(_) => none
+    :negation(inner) => inner.part_at(place[1..])
+    :group(_, parts) => (try parts.get(position)).part_at(place[1..])
+  }
+}
+
 // As in "A and not (B or C)".
 pub fn Rule.notation(self) -> Text {
   match self {
