@@ -1,5 +1,5 @@
 import test_tabs { BrowserTab, css, open_tab }
-import ./page_helpers { finish_round, open_on, rule_on, run_pair }
+import ./page_helpers { finish_round, open_on, rows_of, rule_on, run_pair }
 
 with test_tabs
 
@@ -63,6 +63,27 @@ test "a tab that's out of date can't move a switch that the new rule hasn't got"
   tab.click("C in case 2")
   run_pair(tab, "FF", "TF")
   expect tab.texts(css(".report strong")) == ["A matters by itself"]
+}
+
+test "a tab that's out of date can't copy a row of the old rule into the new rule's set" {
+  newer = open_on("A and B")
+  run_pair(newer, "FT", "TT")
+  saved_text = newer.stored(:local, "drill")
+  tab = open_on("A and B and C")
+  run_pair(tab, "FTT", "TTT")
+  tab.store(:local, "drill", saved_text, is_heard: false)
+  tab.click("Start from row 2")
+  run_pair(tab, "TT", "TF")
+  expect rows_of(tab, ".test-set") == ["1FTFA", "2TTTAB", "3TFFB"]
+}
+
+test "a tab that's out of date can't spend a first try on a rule that she hasn't seen" {
+  newer = open_on("A or B").stored(:local, "drill")
+  tab = open_on("A and B and C")
+  tab.store(:local, "drill", newer, is_heard: false)
+  tab.click("Run both cases")
+  run_pair(tab, "FF", "TF")
+  expect tab.is_visible("1 at the first try")
 }
 
 test "random use never breaks the page" {
