@@ -86,6 +86,32 @@ test "a tab that's out of date can't spend a first try on a rule that she hasn't
   expect tab.is_visible("1 at the first try")
 }
 
+// These play a handover of either rule below from start to end, and use each kind of control.
+const handover_steps: List<Text> = [
+  "A has no pair", "Check my review", "Fill the gaps", "Start from row 1", "Work on B", "Hint",
+  "B in case 2", "Run both cases", "Next condition", "Flip B in both cases", "A in case 1",
+  "Run both cases", "Next rule", "Climb",
+]
+
+fn open_after(step_count: Int, rule: Str, inherited: List<Text>) -> BrowserTab {
+  tab = open_on(rule, inherited: inherited)
+  for label in handover_steps[..step_count] { tab.click(label) }
+  tab
+}
+
+test "whatever is pressed on a rule that has been replaced, it only brings the tab up to date" {
+  set_time_limit(2m)
+  done = each(0..handover_steps.size)
+  other = open_after(min(done, 12), "A or B", ["FF"])
+  newer = other.stored(:local, "drill")
+  other.close()
+
+  tab = open_after(done, "A and B", ["TT"])
+  tab.store(:local, "drill", newer, is_heard: false)
+  tab.click(handover_steps[done])
+  expect tab.stored(:local, "drill") == newer and rule_on(tab).notation() == "A or B"
+}
+
 test "random use never breaks the page" {
   set_time_limit(5m)
   tab = open_tab("/")
