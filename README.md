@@ -26,7 +26,8 @@ change got. If another condition masked it, that condition and its gate turn red
   of its two paths, so a mask on the other isn't blamed.
 
 The ⓘ button lists the keys and lets you start over. Progress is kept in the browser, and a save
-that's damaged gives way to a new drill.
+that's damaged gives way to a new drill. Tabs share one drill. If a tab is still showing a rule that
+another has left, a move there only brings it up to date.
 
 ## The rules that it keeps
 

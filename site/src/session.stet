@@ -22,26 +22,35 @@ pub live culprits = @masks.flat_map(mask => causes(mask.other, @exercise.bench.f
 
 fn new_seed() -> u32 { u32(Random.below(1 << 32)) }
 
-pub fn flip(condition: Condition, which: Switched) {
-  @saved.change(it => it.exercise.flip(condition, which))
+// A tab may not have heard yet that another has gone on to a new rule. A move that's made there was
+// meant for the old one, so it only brings the tab up to date.
+fn play(move: pure fn(edit Drill)) {
+  (number, rule) = (@drill.round_number, copy @round.rule)
+  @saved.change(it => if it.round_number == number and it.exercise.round.rule == rule {
+    move(edit it)
+  })
 }
 
-pub fn run() { @saved.change(it => it.run()) }
+pub fn flip(condition: Condition, which: Switched) {
+  play(it => it.exercise.flip(condition, which))
+}
 
-pub fn take_hint() { @saved.change(it => it.exercise.take_hint()) }
+pub fn run() { play(it => it.run()) }
 
-pub fn turn_to(condition: Condition) { @saved.change(it => it.exercise.turn_to(condition)) }
+pub fn take_hint() { play(it => it.exercise.take_hint()) }
 
-pub fn start_from(case: Case) { @saved.change(it => it.exercise.start_from(case)) }
+pub fn turn_to(condition: Condition) { play(it => it.exercise.turn_to(condition)) }
+
+pub fn start_from(case: Case) { play(it => it.exercise.start_from(case)) }
 
 pub fn suspect(condition: Condition, is_suspected: Bool) {
-  @saved.change(it => it.exercise.suspect(condition, is_suspected))
+  play(it => it.exercise.suspect(condition, is_suspected))
 }
 
-pub fn check_review() { @saved.change(it => it.exercise.check_review()) }
+pub fn check_review() { play(it => it.exercise.check_review()) }
 
-pub fn go_on() { @saved.change(it => it.go_on()) }
+pub fn go_on() { play(it => it.go_on()) }
 
-pub fn start_round(stage: Stage) { @saved.change(it => it.start_round(stage)) }
+pub fn start_round(stage: Stage) { play(it => it.start_round(stage)) }
 
 pub fn start_over() { @saved.set(Drill(new_seed())) }

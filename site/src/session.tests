@@ -25,6 +25,10 @@ test "the drill goes on when nothing can be saved" {
   tab.set_storage_full(true)
   run_pair(tab, "FT", "TT")
   expect tab.is_visible("1 point")
+  finish_round(tab)
+  tab.click("Next rule")
+  finish_round(tab)
+  expect tab.is_visible("5 points")
 }
 
 fn open_after_editing_save(new_rule: Str) -> BrowserTab {

@@ -114,7 +114,6 @@ pub fn Exercise.current_run(self) -> Run? {
 }
 
 pub fn Exercise.flip(edit self, condition: Condition, which: Switched) {
-  // A tab that's out of date may still be showing a larger rule's switches.
   if not @round.rule.uses(condition) { return }
 
   if which is not :second { @bench.first = @bench.first.flipped(condition) }
