@@ -9,6 +9,27 @@ pages are experimental, and this one has only been tried in Chromium. Its engine
     stet prove
     stet release        # writes the site to site/dist
 
+## Questions for the owner
+
+The spec doesn't settle these. Each says what the page does today.
+
+- **Must a returning nesting's rule be one that she has never seen?** It only has to differ from the
+  rule just before. About once in 80, it's the very rule that she missed it in, with other names.
+  The smallest nestings have just two rules in the first stage, so a ban would need larger ones.
+- **Should a condition that cancels itself out come back?** That miss has no mask, so nothing goes on
+  the list. Nor does a miss on a condition that's already shown, or a miss's second mask.
+- **Should her rows close a gap that she didn't aim at?** If her set happens to hold a pair for
+  another condition, she still has to run one. "Shows" marks one pair for each condition, so a
+  second valid pair in a colleague's set goes unmarked.
+- **Should she be told when a save can't be read?** A new drill starts without a word. The old text
+  stays in the browser under "drill.unread", but the page can't bring it back.
+- **Should more edited saves be refused?** One can show a negative score, list a nesting twice, or
+  have a rule number too large to go on from. If its cases differ in a switch that the rule hasn't
+  got, valid pairs are refused until she picks another condition or a row. Refusing such a save
+  would cost all of its progress.
+- **Should leaving a rule always ask first?** A jump to another stage asks only if she has a point
+  in an unfinished rule, so a handover's review can be lost with one click.
+
 ## Using it
 
 Read the rule, set the switches for two cases, and run them. A logic diagram shows how far the
@@ -26,8 +47,8 @@ change got. If another condition masked it, that condition and its gate turn red
   of its two paths, so a mask on the other isn't blamed.
 
 The ⓘ button lists the keys and lets you start over. Progress is kept in the browser, and a save
-that's damaged gives way to a new drill. Tabs share one drill. If a tab is still showing a rule that
-another has left, a move there only brings it up to date.
+that can't be read gives way to a new drill. Tabs share one drill. If a tab is still showing a rule
+that another has left, a move there only brings it up to date.
 
 ## The rules that it keeps
 
@@ -44,10 +65,10 @@ and none says what the page draws. What's in the last column is only tested.
 | A pair that counts has no mask. If only one condition differs, it's written once, and the outcome stays the same, there's a mask. A mask never has that condition in it, and has the value that settles its gate in both cases. | `masks` | That all masks are found, the innermost first, and at the right gates. Which of a repeated condition's masks are to blame. |
 | The conditions blamed for a mask are in it, and it can't be lifted without flipping one. | `causes` | That no more of its conditions are blamed than give it its value. |
 | A masked miss on an open condition puts its first mask's nesting on the list with no passes, unless those cases were just run. No nesting leaves the list. | `Drill.run`, `WatchList.record_miss`, `Drill` | Working out a mask's nesting, and whether the cases were just run. |
-| A nesting needs two passes. It gains one just when a condition that's written once is shown through it, with no hint or masked miss on that condition, and it has had no miss or pass in this rule. | `Drill.run`, `Drill`, `WatchList.record_pass`, `Exercise`, `Exercise.run`, `Exercise.take_hint` | Which nestings a condition goes through. That a run with no difference, or several, costs the first try too, and that nothing else does. |
+| A nesting needs two passes. It gains one just when a condition that's written once is shown through it, with no hint or masked miss on that condition, and it has had no miss or pass in this rule. | `Drill.run`, `Drill`, `WatchList.record_pass`, `Exercise`, `Exercise.run`, `Exercise.take_hint` | Which nestings a condition goes through. That a run with no difference, or several, costs the first try too, and that nothing else does. That only a miss at a nesting takes its passes away. |
 | While any nesting is uncleared, an uncleared one is chosen for the next rule, in turn. | `Drill.start_round`, `WatchList.deal` | That the rule really has it, and asks about a condition in it. All 144 nestings are tried at each size. The writer drafts rules until one will do, and isn't proved to stop. |
 | For a condition that's written once, any pair that follows the hint counts. | `needs` | That a hint can be followed, its wording, and hints for a repeated condition. |
-| A row of the truth table lists just the conditions that it can show. | `Round.could_show` | The same column in a test set. |
+| A row of the truth table lists just the conditions that it can show. | `Round.could_show` | That a test set marks one pair for each condition that's shown. |
 
 These are **checked at run time**.
 
