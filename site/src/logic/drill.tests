@@ -62,6 +62,19 @@ test "the nesting that fooled her is asked about in the next two rules" (seed: u
   expect drill.exercise.returning is none
 }
 
+test "a nesting is cleared in two rules that differ from each other and from the one she missed" {
+  var drill = drill_on("(A or B) and C", seed: u32(each(1..=20))), seen = Set<Text>()
+  try_pair(edit drill, pair_of("TFT", "TTT"))
+  fooled_by = nestings_around(rule_of("A or B"), 1)[0]
+  for passes in 0..3 {
+    expect seen.add(drill.exercise.round.rule.notation())
+    expect passes == 0 or drill.exercise.returning == fooled_by
+    finish_round(edit drill)
+    expect drill.watch_list.traps.map(trap => Int(trap.passes)) == [passes]
+    drill.go_on()
+  }
+}
+
 test "each stage's rules have what it teaches" (seed: u32) {
   set_time_limit(2m)
   var drill = Drill(seed)

@@ -1,5 +1,6 @@
 import test_tabs { css }
-import ../page_helpers { finish_round, open_on, run_pair }
+import ../logic/rule { Rule }
+import ../page_helpers { finish_round, open_on, rule_on, run_pair }
 
 with test_tabs
 
@@ -23,6 +24,27 @@ test "a nesting that fools her is listed, returns in two new rules, and is then 
   finish_round(tab)
   tab.click("Next rule")
   expect tab.is_visible("1 cleared") and tab.count(css(".returning")) == 0
+}
+
+test "a nesting comes back in a larger rule once the small ones are used up, even after a reload" {
+  set_time_limit(2m)
+  tab = open_on("(A and B) or C")
+  run_pair(tab, "FFF", "TFF")
+  expect tab.is_visible("B masked A")
+  var seen: List<Rule> = [rule_on(tab)]
+  for _ in 0..2 {
+    finish_round(tab)
+    tab.click("Next rule")
+    seen.push(rule_on(tab))
+  }
+
+  tab.reload()
+  tab.click("Idle")
+  expect tab.is_visible("Rule 4 · Thrust reverser")
+  expect tab.name_of(css(".returning .pattern"))
+    == "Inside an “and”, a condition masks a condition."
+  expect not seen.has(rule_on(tab))
+  expect rule_on(tab).condition_count() == 4
 }
 
 test "of two masks, the one that stopped the change is noted" {
