@@ -180,8 +180,10 @@ test "a drill that the first version saved in the middle of a handover loses not
 }
 
 // The README's rules for the score and the list, kept as plainly as possible. For each nesting that
-// has fooled her, `passed_in` has the rules that she has passed it in since.
+// has fooled her, `passed_in` has the rules that she has passed it in since. `rules` has each rule
+// that she has left, as it reads in letters.
 type Model {
+  rules: Map<Int, Text> = Map(),
   points: Int = 0,
   first_tries: Int = 0,
   spoiled: Set<(Int, Condition)> = Set(),
@@ -204,6 +206,20 @@ fn Model.show(edit self, number: Int, rule: Rule, condition: Condition) {
     is_through = not rule.repeats(condition) and nestings_around(rule, condition).has(nesting)
     if is_through and missed < number { @passed_in[nesting].add(number) }
   }
+}
+
+// Goes on to a new rule by way of a reload, and checks that she can't do it from memory.
+fn jump(edit drill: Drill, edit model: Model, stage: Stage) {
+  left = drill.round_number
+  model.rules[left] = drill.exercise.round.rule.notation()
+  drill = json.decode<Drill>(json.encode(drill))
+  drill.start_round(stage)
+
+  dealt = drill.exercise.round.rule.notation()
+  expect dealt != model.rules[left]
+  nesting = drill.exercise.returning else return
+  expect dealt != model.rules[model.missed_in[nesting]]
+  for number in model.passed_in[nesting] { expect dealt != model.rules[number] }
 }
 
 // A move's `choice` picks one of the open conditions, and its `row` one of that condition's pairs.
@@ -256,10 +272,31 @@ test "any sitting agrees with a plain model, and can be reloaded at each move" (
         == model.passed_in.map((nesting, rules) => (nesting, min(rules.size, 2)))
     }
 
-    drill.start_round(next_stage)
+    jump(edit drill, edit model, next_stage)
     expect match drill.exercise.returning {
       some(nesting) => model.passed_in[nesting].size < 2
       none => model.passed_in.all((_, rules) => rules.size >= 2)
     }
+  }
+}
+
+// In each rule she makes one move or none, so that the list stays short and its nestings come
+// often.
+type Visits = List<(Move?, Stage)> where it.size <= 12
+
+test "a nesting never comes back in a rule where it last fooled her, or that she has passed since" (
+  seed: u32,
+  first_miss: (u8, u8),
+  visits: Visits,
+) {
+  set_time_limit(2m)
+
+  // The first two stages have the fewest rules to choose from.
+  is_early = each(true, false)
+  var drill = Drill(seed), model = Model {}
+  play(edit drill, edit model, :miss(first_miss.0, first_miss.1))
+  for (move, stage) in visits {
+    jump(edit drill, edit model, if is_early { Stage.all[Int(stage) % 2] } else { stage })
+    if move is some(made) { play(edit drill, edit model, made) }
   }
 }
