@@ -13,9 +13,6 @@ pages are experimental, and this one has only been tried in Chromium. Its engine
 
 The spec doesn't settle these. Each says what the page does today.
 
-- **Must a returning nesting's rule be one that she has never seen?** It only has to differ from the
-  rule just before. About once in 80, it's the very rule that she missed it in, with other names.
-  The smallest nestings have just two rules in the first stage, so a ban would need larger ones.
 - **Should a condition that cancels itself out come back?** That miss has no mask, so nothing goes on
   the list. Nor does a miss on a condition that's already shown, or a miss's second mask.
 - **Should her rows close a gap that she didn't aim at?** If her set happens to hold a pair for
@@ -39,6 +36,11 @@ change got. If another condition masked it, that condition and its gate turn red
   is built around one from there: one that hasn't come back yet, or else the one that came back
   longest ago. It's cleared once you show a condition through it at the first try, with no hint, in
   two later rules. A condition that's written twice doesn't count for that.
+- **They come back in new rules.** A rule that's built around a nesting is never the one where that
+  nesting last fooled you, one where you've passed it since, or the one just before. Two rules are
+  the same if they read the same in letters. If the stage's usual size has no other, the rule gets
+  more conditions, up to six. A save from before old rules were kept avoids only those from its
+  current rule on.
 - **The course** has five stages of two rules, and then endless practice. You can jump to any stage.
 - **In a handover,** you find the gaps in a colleague's test set and then fill them. Finding them
   isn't scored. You can build on the colleague's rows, or write both cases yourself.

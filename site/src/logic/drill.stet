@@ -11,7 +11,7 @@ import ./round { Round, earns_point, open_is_written }
 import ./rule { Rule, times_written }
 import ./stages { Stage, rounds_per_stage }
 import ./systems { System }
-import ./writer { write_rule }
+import ./writer { write_new_rule }
 import ./watch_list { Trap, WatchList }
 
 pub type Drill {
@@ -152,17 +152,32 @@ pub fn Drill.start_round(edit self, stage: Stage) {
     none => every trap in old @watch_list.traps { trap.passes == 2 }
   }
 
+  // She can't do the new rule from memory. It isn't the last one, or one that she knows its nesting
+  // from.
+  spec left = old @exercise.round.rule
+  claim @exercise.round.rule != left
+  claim every trap in @watch_list.traps {
+    trap.nesting != @exercise.returning or not trap.known_rules.has(@exercise.round.rule)
+  }
+
+  // A nesting is known from the rule of its last miss, and from those of its passes since.
+  claim every at, was in old @watch_list.traps {
+    @watch_list.traps.get(at) is some(now)
+      and if was.scored_in != old @round_number {
+        now.known_rules == was.known_rules
+      } else if was.passes == 0 {
+        now.known_rules == [left]
+      } else {
+        now.known_rules == was.known_rules + [left]
+      }
+  }
+
+  @watch_list.leave_rule(@exercise.round.rule, @round_number)
   @stage = stage
   @round_number += 1
   returning = @watch_list.deal(@round_number)
-  @exercise = deal(
-    @seed,
-    @round_number,
-    stage,
-    @finished_in(stage),
-    returning,
-    previous: @exercise.round.rule,
-  )
+  known = @watch_list.known_rules(returning) + [@exercise.round.rule]
+  @exercise = deal(@seed, @round_number, stage, @finished_in(stage), returning, known: known)
 }
 
 fn deal(
@@ -171,12 +186,11 @@ fn deal(
   stage: Stage,
   finished: Int,
   returning: Nesting?,
-  previous: Rule? = none,
+  known: [Rule] = [],
 ) -> Exercise {
   var rng = random.stream(seed, number)
   plan = stage.plan(finished, edit rng)
-  var written = write_rule(edit rng, plan.style, returning)
-  while written.rule == previous { written = write_rule(edit rng, plan.style, returning) }
+  written = write_new_rule(edit rng, plan.style, returning, known)
 
   var inherited = List<Case>()
   if plan.is_handover {

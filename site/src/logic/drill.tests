@@ -176,7 +176,31 @@ test "a drill that the first version saved in the middle of a handover loses not
     + nesting
     + `,"misses":2,"passes":0,"scored_in":2,"dealt_in":2}]},"points":4,"first_tries":2}`
 
-  expect json.encode(json.decode<Drill>(saved)) == saved
+  expect json.encode(json.decode<Drill>(saved))
+    == saved.replace(`"dealt_in":2`, `"dealt_in":2,"known_rules":[]`)
+}
+
+test "a save from before old rules were kept still avoids the rule that it was saved in" {
+  var drill = drill_on("(A or B) and C")
+  try_pair(edit drill, pair_of("TFT", "TTT"))
+  (before, some(after)) =
+    json.encode(drill).cut_text(`,"known_rules":[]`) else panic("no such field")
+  drill = json.decode<Drill>("{before}{after}")
+  drill.start_round(:idle)
+  for _ in 0..6 {
+    expect drill.exercise.round.rule != rule_of("(A or B) and C")
+    drill.start_round(:idle)
+  }
+}
+
+test "a new miss frees the rules that a nesting was known from" {
+  var drill = drill_on("(A or B) and C")
+  try_pair(edit drill, pair_of("TFT", "TTT"))
+  drill.start_round(:idle)
+  expect drill.exercise.round.rule == rule_of("A and (B or C)")
+  try_pair(edit drill, pair_of("TTF", "TTT"))
+  drill.start_round(:idle)
+  expect drill.exercise.round.rule == rule_of("(A or B) and C")
 }
 
 // The README's rules for the score and the list, kept as plainly as possible. For each nesting that

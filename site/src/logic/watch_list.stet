@@ -1,18 +1,21 @@
 // The nestings that have fooled the trainee, and which of them comes back next.
 import ./nesting { Nesting }
+import ./rule { Rule }
 
 // One clean pass could be luck.
 pub const passes_to_clear = 2
 pub type Passes = Int where 0 <= it <= passes_to_clear
 
 // Rounds are numbered from 1. `scored_in` is the last one that added a miss or a pass, and
-// `dealt_in` is the last whose rule was built around this nesting.
+// `dealt_in` is the last whose rule was built around this nesting. Of the rules that she has left,
+// `known_rules` has the one where it last fooled her, and those where she has passed it since.
 pub data Trap {
   nesting: Nesting,
   misses: Int = 1,
   passes: Passes = 0,
   scored_in: Int,
   dealt_in: Int = 0,
+  known_rules: List<Rule> = [],
 }
 
 pub fn Trap.is_cleared(self) -> Bool { @passes == passes_to_clear }
@@ -32,7 +35,7 @@ pub spec fn WatchList.was_missed(self, nesting: Nesting, round: Int) -> Bool {
 
 pub spec fn WatchList.has_progress_of(self, earlier: WatchList) -> Bool {
   @traps.size == earlier.traps.size and every at, trap in earlier.traps {
-    @traps[at] == Trap { ..trap, dealt_in: @traps[at].dealt_in }
+    @traps[at] == Trap { ..trap, dealt_in: @traps[at].dealt_in, known_rules: @traps[at].known_rules }
   }
 }
 
@@ -65,6 +68,19 @@ pub fn WatchList.record_pass(edit self, nestings: [Nesting], round: Int) {
     trap.passes += 1
     trap.scored_in = round
   }
+}
+
+// Notes the rule that she's leaving, on each nesting that it gave a miss or a pass.
+pub fn WatchList.leave_rule(edit self, rule: Rule, round: Int) {
+  for edit trap in @traps {
+    if trap.scored_in != round { continue }
+    if trap.passes == 0 { trap.known_rules.clear() }
+    trap.known_rules.push(rule)
+  }
+}
+
+pub fn WatchList.known_rules(self, nesting: Nesting?) -> List<Rule> {
+  @traps.filter(trap => trap.nesting == nesting).flat_map(trap => trap.known_rules)
 }
 
 // Chooses the nesting to build this round's rule around, which is the one that has waited longest.

@@ -1,12 +1,16 @@
 // Writes new rules, either freely or around a nesting that has fooled the trainee.
 import random { Rng }
-import ./cases { Condition, ConditionCount, conditions }
+import ./cases { Condition, ConditionCount, conditions, max_conditions }
 import ./nesting { Nesting, Operand, nestings_around }
 import ./pairs { find_pair }
 import ./rule { Gate, Rule }
 
 // A deeper rule is hard to read, and its diagram has no room for labels.
 const max_rule_depth = 6
+
+// A size is taken to be used up once this many drafts in a row are rules that she knows. A size
+// that she could use up has only a few rules, so any that's left would turn up far sooner.
+const drafts_per_size = 200
 
 pub type Negations = nowhere | on_conditions | anywhere
 
@@ -18,6 +22,19 @@ pub data Style { count: RuleSize, negations: Negations = :anywhere, has_repeat: 
 
 // A rule that uses each of the first `count` conditions.
 pub data Written { rule: Rule, count: ConditionCount }
+
+// Writes a rule that's none of the known ones, with more conditions if the style has no other.
+pub fn write_new_rule(edit rng: Rng, style: Style, nesting: Nesting?, known: [Rule]) -> Written {
+  claim not known.has(result.rule)
+
+  var count = style.count, drafts = 0
+  loop {
+    draft = write_rule(edit rng, Style { ..style, count }, nesting)
+    if not known.has(draft.rule) { return draft }
+    drafts += 1
+    if drafts % drafts_per_size == 0 and draft.count < max_conditions { count = draft.count + 1 }
+  }
+}
 
 // A repeat can make most of a rule pointless, so drafts are written until one is worth asking.
 pub fn write_rule(edit rng: Rng, style: Style, nesting: Nesting?) -> Written {

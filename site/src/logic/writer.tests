@@ -53,7 +53,7 @@ test "every nesting can come back, in a rule of any size" {
   }
 }
 
-// The drill writes again until it has a rule that differs from the last, so there has to be one.
+// So a rule never has to grow just to differ from the last.
 test "even the smallest style has more than one rule for each nesting" {
   style = Style {
     count: 3,
@@ -65,6 +65,26 @@ test "even the smallest style has more than one rule for each nesting" {
     expect [1, 2, 3, 4, 5, 6, 7, 8, 9].any(
       seed => written(seed, style, nesting) != written(0, style, nesting)
     )
+  }
+}
+
+// The drill rules out three at most: the last miss's, the one pass's, and the rule just before.
+test "a rule grows just when its usual size has no new one, and six conditions are always enough" {
+  set_time_limit(2m)
+  style = Style { count: each(3, 6), negations: each(Negations.nowhere, Negations.anywhere) }
+  for seed, nesting in every_nesting() {
+    usual_count = written(seed, style, nesting).count
+    var rng = random.new(seed), known = List<Rule>()
+    for _ in 0..4 {
+      new = write_new_rule(edit rng, style, nesting, known)
+      expect not known.has(new.rule) and not new.conditions_in(nesting).is_empty()
+      if new.count != usual_count {
+        expect new.count == usual_count + 1
+        for other in 0..40 { expect known.has(written(other, style, nesting).rule) }
+      }
+
+      known.push(new.rule)
+    }
   }
 }
 
