@@ -15,9 +15,6 @@ The spec doesn't settle these. Each says what the page does today.
 
 - **Should a condition that cancels itself out come back?** That miss has no mask, so nothing goes on
   the list. Nor does a miss on a condition that's already shown, or a miss's second mask.
-- **Should her rows close a gap that she didn't aim at?** If her set happens to hold a pair for
-  another condition, she still has to run one. "Shows" marks one pair for each condition, so a
-  second valid pair in a colleague's set goes unmarked.
 - **Should she be told when a save can't be read?** A new drill starts without a word. The old text
   stays in the browser under "drill.unread", but the page can't bring it back.
 - **Should more edited saves be refused?** One can show a negative score, list a nesting twice, or
@@ -44,6 +41,11 @@ change got. If another condition masked it, that condition and its gate turn red
 - **The course** has five stages of two rules, and then endless practice. You can jump to any stage.
 - **In a handover,** you find the gaps in a colleague's test set and then fill them. Finding them
   isn't scored. You can build on the colleague's rows, or write both cases yourself.
+- **You run a pair for each condition that's asked,** even if your rows already hold one. Picking it
+  out is the skill.
+- **"Shows" marks every valid pair in a test set.** Once a condition is shown, by you or the
+  colleague, it's marked on each row that has a valid partner for it in the set. An open condition
+  is never marked, and nothing is marked before a review is checked.
 - **Later rules repeat a condition,** which can cancel itself out, or leave a condition with no
   pair at all. The page says so, and doesn't ask about that one. A repeated condition needs only one
   of its two paths, so a mask on the other isn't blamed.

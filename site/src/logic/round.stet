@@ -207,12 +207,17 @@ pub fn Round.standing(self, condition: Condition) -> Standing {
   :inherited(find_pair_among(@inherited, @rule, condition) else return :impossible)
 }
 
-// The conditions whose pairs in the test set have this case as one half.
+// The conditions for which the test set has this case's valid partner. An open one is left out,
+// since picking out its pair is her job.
 pub fn Round.shown_by(self, case: Case) -> List<Condition> {
-  conditions(@count).filter(condition => match @standing(condition) {
-    :answered(pair) | :inherited(pair) => case == pair.first or case == pair.second
-    :open | :impossible => false
-  })
+  claim every condition in 0..@count {
+    result.has(condition)
+      == (not @is_open(condition)
+        and any second in @test_set() { isolates(@rule, Pair { first: case, second }, condition) })
+  }
+
+  test_set = @test_set()
+  @could_show(case).filter(it => not @is_open(it) and test_set.has(case.flipped(it)))
 }
 
 // The conditions that would change this case's outcome if they alone were flipped.

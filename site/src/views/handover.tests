@@ -29,6 +29,23 @@ test "she finds the gaps in a colleague's set, and then completes it" {
   expect rows_of(tab, ".test-set") == ["1TTTTA", "2FTTFA", "3TFTTC", "4FFFF", "5TFFFBC", "6TTFTB"]
 }
 
+test "a shown condition is marked on every row that has its partner, and an open one on none" {
+  tab = open_on("A and (B or C)", inherited: ["FTF", "TTF", "FTT", "TTT", "TFT"])
+  tab.click("B has no pair")
+  expect rows_of(tab, ".handover") == ["1FTFF", "2TTFT", "3FTTF", "4TTTT", "5TFTT"]
+  tab.click("Check my review")
+  expect rows_of(tab, ".handover") == ["1FTFFA", "2TTFTA", "3FTTFA", "4TTTTA", "5TFTT"]
+  tab.click("Fill the gaps")
+
+  // Rows 5 and 6 are then a pair for C, but she has yet to run it.
+  run_pair(tab, "TFF", "TTF")
+  expect tab.is_visible("1 point")
+  expect rows_of(tab, ".test-set") == ["1FTFFA", "2TTFTAB", "3FTTFA", "4TTTTA", "5TFTT", "6TFFFB"]
+  run_pair(tab, "TFF", "TFT")
+  expect tab.is_visible("2 points")
+  expect rows_of(tab, ".test-set") == ["1FTFFA", "2TTFTAB", "3FTTFA", "4TTTTA", "5TFTTC", "6TFFFBC"]
+}
+
 test "a condition that can't be shown is explained, and is never asked about" {
   tab = open_on("A or (A and B) or C", inherited: ["FFF", "TFF"])
   expect tab.is_disabled("B has no pair") and tab.has_text(css(".impossible"), "B can’t be shown")

@@ -17,3 +17,12 @@ test "the set gathers the pairs that count, and lists a shared case once" {
   tab.click("See every valid pair")
   expect rows_of(tab, "dialog") == ["1FFFA", "2TFTAB", "3FTF", "4TTFB"]
 }
+
+test "a later answer's rows are marked with a condition that she showed earlier" {
+  tab = open_on("(A or B) and (C or D)")
+  run_pair(tab, "FFTF", "TFTF")
+  run_pair(tab, "FFFT", "FTFT")
+  run_pair(tab, "TFFF", "TFFT")
+  expect rows_of(tab, ".test-set")
+    == ["1FFTFFA", "2TFTFTA", "3FFFTFAB", "4FTFTTB", "5TFFFFD", "6TFFTTAD"]
+}
