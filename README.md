@@ -21,8 +21,6 @@ The spec doesn't settle these. Each says what the page does today.
   have a rule number too large to go on from. If its cases differ in a switch that the rule hasn't
   got, valid pairs are refused until she picks another condition or a row. Refusing such a save
   would cost all of its progress.
-- **Should leaving a rule always ask first?** A jump to another stage asks only if she has a point
-  in an unfinished rule, so a handover's review can be lost with one click.
 
 ## Using it
 
@@ -39,6 +37,9 @@ change got. If another condition masked it, that condition and its gate turn red
   more conditions, up to six. A save from before old rules were kept avoids only those from its
   current rule on.
 - **The course** has five stages of two rules, and then endless practice. You can jump to any stage.
+- **A jump asks first if you've begun an unfinished rule:** you've run cases or taken a hint in it,
+  have a condition ticked in its review, or have checked that review. Moving switches or choosing a
+  condition doesn't count. Cancelling changes nothing.
 - **In a handover,** you find the gaps in a colleague's test set and then fill them. Finding them
   isn't scored. You can build on the colleague's rows, or write both cases yourself.
 - **You run a pair for each condition that's asked,** even if your rows already hold one. Picking it

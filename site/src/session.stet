@@ -13,6 +13,7 @@ live saved = storage.slot("drill", Drill(@first_seed))
 pub live drill = @saved.value
 pub live exercise = @drill.exercise
 pub live round = @exercise.round
+pub live rule_in_hand = (@drill.round_number, @round.rule)
 pub live author = colleague_in(@drill.round_number)
 pub live current_run = @exercise.current_run()
 
@@ -25,7 +26,7 @@ fn new_seed() -> u32 { u32(Random.below(1 << 32)) }
 // A tab may not have heard yet that another has gone on to a new rule. A move that's made there was
 // meant for the old one, so it only brings the tab up to date.
 fn play(move: pure fn(edit Drill)) {
-  (number, rule) = (@drill.round_number, copy @round.rule)
+  (number, rule) = copy @rule_in_hand
   @saved.change(it => if it.round_number == number and it.exercise.round.rule == rule {
     move(edit it)
   })
@@ -52,5 +53,12 @@ pub fn check_review() { play(it => it.exercise.check_review()) }
 pub fn go_on() { play(it => it.go_on()) }
 
 pub fn start_round(stage: Stage) { play(it => it.start_round(stage)) }
+
+// This goes by the save, since another tab may have begun the rule without this one having heard.
+pub fn start_round_unless_under_way(stage: Stage) {
+  play(it => if not it.exercise.is_begun() or it.exercise.round.is_finished() {
+    it.start_round(stage)
+  })
+}
 
 pub fn start_over() { @saved.set(Drill(new_seed())) }

@@ -92,6 +92,13 @@ pub fn Exercise.finish_review(edit self) {
   if @phase is :reviewed { @phase = :testing }
 }
 
+// Whether she has run cases, taken a hint, or ticked or checked a review. A hint or a miss is a
+// stumble, and any other run comes with or after a point or a checked review.
+pub fn Exercise.is_begun(self) -> Bool {
+  is_review_checked = not @round.inherited.is_empty() and @phase is not :reviewing
+  @round.points() > 0 or not @stumbled.is_empty() or not @suspects.is_empty() or is_review_checked
+}
+
 pub fn Exercise.start_from(edit self, case: Case) {
   @bench = Pair { first: case, second: case }
   @leave_shown_condition()

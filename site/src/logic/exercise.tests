@@ -66,3 +66,39 @@ test "starting from a row after a success turns to the next condition" {
   exercise.start_from(case_of("FF"))
   expect exercise.focus == 1 and exercise.reported_run() is none
 }
+
+type Step =
+  | flip(Condition, Switched)
+  | turn_to(Condition)
+  | tick(Condition, Bool)
+  | check
+  | go_on
+  | run
+  | hint
+
+test "a rule is begun just when she has run, taken a hint, or ticked or checked a review" (
+  steps: List<Step>,
+) {
+  is_handover = each(false, true)
+  inherited: List<Case> = if is_handover { [case_of("FTF"), case_of("TTF")] } else { [] }
+  var exercise = Exercise(:oil, Round(rule_of("A and (B or C)"), inherited))
+  var has_worked = false, ticked = Set<Condition>()
+  for step in steps {
+    match (exercise.phase, step) {
+      (:reviewing, :tick(condition, is_ticked)) => {
+        exercise.suspect(condition, is_ticked)
+        if is_ticked { ticked.add(condition) } else { ticked.swap_remove(condition) }
+      }
+      (:reviewing, :check) => exercise.check_review()
+      (:reviewed, :go_on) => exercise.finish_review()
+      (:testing, :flip(condition, which)) => exercise.flip(condition, which)
+      (:testing, :turn_to(condition)) => exercise.turn_to(condition)
+      (:testing, :run) => _ = exercise.run()
+      (:testing, :hint) => exercise.take_hint()
+      else => continue
+    }
+
+    if step is :check | :run | :hint { has_worked = true }
+    expect exercise.is_begun() == (has_worked or not ticked.is_empty())
+  }
+}

@@ -8,14 +8,15 @@ action jump_to(stage: Stage) {
   skip if running
 
   if stage == session.drill.stage { return }
-  if session.round.points() > 0 and not session.round.is_finished() {
-    detail = "You keep your points, but you can’t come back to this rule."
-    if not await dialog.confirm("Leave this rule unfinished?", detail: detail, accept: "Leave it") {
-      return
-    }
-  }
+  leaving = copy session.rule_in_hand
+  session.start_round_unless_under_way(stage)
+  if session.rule_in_hand != leaving { return }
 
-  session.start_round(stage)
+  detail = "You keep your points, but you can’t come back to this rule."
+  agrees = await dialog.confirm("Leave this rule unfinished?", detail: detail, accept: "Leave it")
+
+  // Another tab may have gone on to a rule that she wasn't asked about.
+  if agrees and session.rule_in_hand == leaving { session.start_round(stage) }
 }
 
 pub view Course() {

@@ -37,3 +37,77 @@ test "jumping to a stage asks first if that would abandon some work" {
   tab.click("Taxi")
   expect tab.is_visible("Rule 3 · Compressor")
 }
+
+const question = "Leave this rule unfinished?"
+
+test "a tick in a review, or a checked review, is worth asking about" {
+  tab = open_on("A and (B or C)", inherited: ["FTF", "TTF"])
+  tab.click("B has no pair")
+  saved_text = tab.stored(:local, "drill")
+  tab.click("Taxi")
+  expect tab.is_visible(question)
+  tab.click("Cancel")
+  expect tab.is_visible("Rule 1 · Ignition") and tab.is_checked("B has no pair")
+  expect tab.stored(:local, "drill") == saved_text
+  tab.click("Check my review")
+  tab.click("Taxi")
+  expect tab.is_visible(question)
+}
+
+test "a tick that she has taken back isn't" {
+  tab = open_on("A and (B or C)", inherited: ["FTF", "TTF"])
+  for label in ["B has no pair", "B has no pair", "Taxi"] { tab.click(label) }
+  expect tab.is_visible("Rule 2 · Anti-ice") and not tab.is_visible(question)
+}
+
+test "any run or hint is worth asking about, though she has no point" {
+  tab = open_on("A and B")
+  match each("miss", "same", "several", "hint") {
+    "miss" => run_pair(tab, "FF", "TF")
+    "same" => run_pair(tab, "FF", "FF")
+    "several" => run_pair(tab, "FF", "TT")
+    else => tab.click("Hint")
+  }
+
+  // Turning to another condition clears the verdict, but the rule is still begun.
+  tab.click("Work on B")
+  tab.reload()
+  tab.click("Climb")
+  expect tab.is_visible(question) and tab.is_visible("0 points")
+  tab.click("Leave it")
+  expect tab.texts(css("[aria-current=step] b")) == ["Climb"]
+}
+
+test "the jump is made at once after moving a switch, choosing a condition or finishing" {
+  tab = open_on("A and B")
+  match each("switch", "condition", "finish") {
+    "switch" => tab.click("A in case 2")
+    "condition" => tab.click("Work on B")
+    else => finish_round(tab)
+  }
+
+  tab.click("Climb")
+  expect tab.texts(css("[aria-current=step] b")) == ["Climb"] and not tab.is_visible(question)
+}
+
+test "a tab that hasn't heard that she began the rule in another still asks" {
+  other = open_on("A and B")
+  other.click("Hint")
+  begun = other.stored(:local, "drill")
+  other.close()
+
+  tab = open_on("A and B")
+  tab.store(:local, "drill", begun, is_heard: false)
+  tab.click("Climb")
+  expect tab.is_visible(question) and tab.is_visible("Rule 1 · Ignition")
+}
+
+test "agreeing to leave one rule doesn't leave another that she has since begun" {
+  one = open_on("A and B")
+  one.click("Hint")
+  one.click("Climb")
+  another = open_tab("/")
+  for label in ["Taxi", "Leave it", "Hint"] { another.click(label) }
+  one.click("Leave it")
+  expect one.is_visible("Rule 2 · Anti-ice") and another.is_visible("Rule 2 · Anti-ice")
+}
