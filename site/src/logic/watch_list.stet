@@ -35,7 +35,8 @@ pub spec fn WatchList.was_missed(self, nesting: Nesting, round: Int) -> Bool {
 
 pub spec fn WatchList.has_progress_of(self, earlier: WatchList) -> Bool {
   @traps.size == earlier.traps.size and every at, trap in earlier.traps {
-    @traps[at] == Trap { ..trap, dealt_in: @traps[at].dealt_in, known_rules: @traps[at].known_rules }
+    @traps[at]
+      == Trap { ..trap, dealt_in: @traps[at].dealt_in, known_rules: @traps[at].known_rules }
   }
 }
 
@@ -45,7 +46,10 @@ pub fn WatchList.record_miss(edit self, nesting: Nesting, round: Int) {
   claim every at, trap in old @traps { trap.nesting == nesting or @traps.get(at) == trap }
 
   if @traps.find_where(trap => trap.nesting == nesting) is some(at) {
-    @traps[at] = Trap { ..@traps[at], misses: @traps[at].misses + 1, passes: 0, scored_in: round }
+    edit trap = @traps[at]
+    trap.misses += 1
+    trap.passes = 0
+    trap.scored_in = round
   } else {
     @traps.push(Trap { nesting, scored_in: round })
   }
