@@ -15,8 +15,6 @@ The spec doesn't settle these. Each says what the page does today.
 
 - **Should a condition that cancels itself out come back?** That miss has no mask, so nothing goes on
   the list. Nor does a miss on a condition that's already shown, or a miss's second mask.
-- **Should she be told when a save can't be read?** A new drill starts without a word. The old text
-  stays in the browser under "drill.unread", but the page can't bring it back.
 - **Should more edited saves be refused?** One can show a negative score, list a nesting twice, or
   have a rule number too large to go on from. If its cases differ in a switch that the rule hasn't
   got, valid pairs are refused until she picks another condition or a row. Refusing such a save
@@ -51,9 +49,12 @@ change got. If another condition masked it, that condition and its gate turn red
   pair at all. The page says so, and doesn't ask about that one. A repeated condition needs only one
   of its two paths, so a mask on the other isn't blamed.
 
-The ⓘ button lists the keys and lets you start over. Progress is kept in the browser, and a save
-that can't be read gives way to a new drill. Tabs share one drill. If a tab is still showing a rule
-that another has left, a move there only brings it up to date.
+The ⓘ button lists the keys and lets you start over. Progress is kept in the browser. Tabs share one
+drill. If a tab is still showing a rule that another has left, a move there only brings it up to
+date.
+
+A save that can't be read gives way to a new drill, and the page says so until your first move. The
+old text then stays in the browser under "drill.unread", but the page can't bring it back.
 
 ## The rules that it keeps
 
@@ -96,4 +97,5 @@ value, and site/src/views draws it.
 
 The page uses Stet's look, icons, dialogs, shortcuts and extra/data_table. It leaves out tabs for the
 stages, since their arrow keys select as they move, and selecting a stage deals a new rule. It
-leaves out toasts for the verdicts, since a verdict has to stay beside the diagram that it explains.
+leaves out toasts for the verdicts, since a verdict has to stay beside the diagram that it explains,
+and for the message about a lost save, since a move can't take a toast away.

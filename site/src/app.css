@@ -10,6 +10,7 @@
 }
 
 main, aside { display: grid; grid-template-columns: minmax(0, 1fr); gap: 1rem }
+.alert { margin: 0 }
 
 .masthead { grid-column: 1 / -1; display: flex; flex-wrap: wrap; align-items: center; gap: 0.75rem 1.5rem }
 h1 { display: flex; align-items: center; gap: 0.5rem; margin: 0; font-size: 1.5rem; letter-spacing: -0.02em }

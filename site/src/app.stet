@@ -30,6 +30,11 @@ view Page() {
       <Help/>
     </header>
     <main>
+      if session.has_lost_save {
+        <p class="alert warning" role="alert">
+          "Your saved progress couldn't be read, so this is a new drill."
+        </p>
+      }
       <RuleCard/>
       if session.exercise.phase is :testing { <Bench/> } else { <Handover/> }
     </main>

@@ -8,7 +8,11 @@ import ./logic/masking { causes }
 import ./logic/stages { Stage }
 
 var first_seed = new_seed()
-live saved = storage.slot("drill", Drill(@first_seed))
+live saved = storage.slot("drill", Drill(@first_seed), on.outside_change: @has_lost_save = false)
+
+// Whether the page opened on a save that it couldn't read, and she has yet to make a move. The
+// slot's own flag won't do, since it stays set for as long as nothing can be saved.
+pub var has_lost_save: Bool = @saved.is_unreadable
 
 pub live drill = @saved.value
 pub live exercise = @drill.exercise
@@ -26,6 +30,7 @@ fn new_seed() -> u32 { u32(Random.below(1 << 32)) }
 // A tab may not have heard yet that another has gone on to a new rule. A move that's made there was
 // meant for the old one, so it only brings the tab up to date.
 fn play(move: pure fn(edit Drill)) {
+  @has_lost_save = false
   (number, rule) = copy @rule_in_hand
   @saved.change(it => if it.round_number == number and it.exercise.round.rule == rule {
     move(edit it)
@@ -61,4 +66,7 @@ pub fn start_round_unless_under_way(stage: Stage) {
   })
 }
 
-pub fn start_over() { @saved.set(Drill(new_seed())) }
+pub fn start_over() {
+  @has_lost_save = false
+  @saved.set(Drill(new_seed()))
+}

@@ -47,6 +47,57 @@ test "a damaged save gives way to a new drill" {
   expect questions_after_editing_save("A and") == ["A", "B", "C"]
 }
 
+const unreadable = "Your saved progress couldn't be read, so this is a new drill."
+
+fn open_unreadable() -> BrowserTab {
+  tab = open_on("A and B")
+  run_pair(tab, "FT", "TT")
+  tab.store(:local, "drill", "oops")
+  tab.reload()
+  tab
+}
+
+test "she's told that a save can't be read, until her first move" {
+  tab = open_unreadable()
+  expect tab.is_visible(unreadable) and tab.is_visible("0 points")
+  expect tab.has_text(css("hgroup .eyebrow"), "Rule 1 ·")
+  tab.click(each("A in case 2", "Run both cases", "Hint", "Work on B", "Climb"))
+  expect not tab.is_visible(unreadable)
+  tab.reload()
+  expect not tab.is_visible(unreadable)
+}
+
+test "the message goes even if her first move changes nothing, or can't be saved" {
+  tab = open_unreadable()
+  tab.set_storage_full(true)
+  tab.click(each("Work on A", "A in case 2"))
+  expect not tab.is_visible(unreadable)
+}
+
+test "a first visit and starting over don't show that message" {
+  expect not open_tab("/", browser: "new").is_visible(unreadable)
+  tab = open_unreadable()
+  tab.set_storage_full(each(false, true))
+  for label in ["How it works", "Start over", "Erase my progress"] { tab.click(label) }
+  expect not tab.is_visible(unreadable)
+}
+
+test "the message goes once she has made a move in another tab" {
+  tab = open_unreadable()
+  open_tab("/").click("A in case 2")
+  expect tab.is_checked("A in case 2") and not tab.is_visible(unreadable)
+}
+
+test "a save that's spoiled while the page is open costs her nothing, so there's no message" {
+  tab = open_on("A and B")
+  run_pair(tab, "FT", "TT")
+  tab.store(:local, "drill", "oops", is_heard: each(true, false))
+  expect not tab.is_visible(unreadable)
+  tab.click("B in case 2")
+  tab.reload()
+  expect tab.is_visible("1 point") and not tab.is_visible(unreadable)
+}
+
 test "an edited save can't make the page ask the impossible" {
   expect questions_after_editing_save("A or (A and B)") == ["A"]
 }
