@@ -13,8 +13,6 @@ pages are experimental, and this one has only been tried in Chromium. Its engine
 
 The spec doesn't settle these. Each says what the page does today.
 
-- **Should a condition that cancels itself out come back?** That miss has no mask, so nothing goes on
-  the list. Nor does a miss on a condition that's already shown, or a miss's second mask.
 - **Should more edited saves be refused?** One can show a negative score, list a nesting twice, or
   have a rule number too large to go on from. If its cases differ in a switch that the rule hasn't
   got, valid pairs are refused until she picks another condition or a row. Refusing such a save
@@ -29,7 +27,10 @@ change got. If another condition masked it, that condition and its gate turn red
   is built around one from there: one that hasn't come back yet, or else the one that came back
   longest ago. It's cleared once you show a condition through it at the first try, with no hint, in
   two later rules. A condition that's written twice doesn't count for that.
-- **They come back in new rules.** A rule that's built around a nesting is never the one where that
+- **Only a masked miss on an open condition counts against a nesting,** and only against its first
+  mask's. It adds a miss there, and takes that nesting's passes away. A miss that cancels itself
+  out, a miss on a shown condition, and a miss's second mask list no nesting.
+- **A nesting comes back in a new rule.** A rule that's built around a nesting is never the one where that
   nesting last fooled you, one where you've passed it since, or the one just before. Two rules are
   the same if they read the same in letters. If the stage's usual size has no other, the rule gets
   more conditions, up to six. A save from before old rules were kept avoids only those from its
@@ -71,7 +72,8 @@ and none says what the page draws. What's in the last column is only tested.
 | A pair that counts has no mask. If only one condition differs, it's written once, and the outcome stays the same, there's a mask. A mask never has that condition in it, and has the value that settles its gate in both cases. | `masks` | That all masks are found, the innermost first, and at the right gates. Which of a repeated condition's masks are to blame. |
 | The conditions blamed for a mask are in it, and it can't be lifted without flipping one. | `causes` | That no more of its conditions are blamed than give it its value. |
 | A masked miss on an open condition puts its first mask's nesting on the list with no passes, unless those cases were just run. No nesting leaves the list. | `Drill.run`, `WatchList.record_miss`, `Drill` | Working out a mask's nesting, and whether the cases were just run. |
-| A nesting needs two passes. It gains one just when a condition that's written once is shown through it, with no hint or masked miss on that condition, and it has had no miss or pass in this rule. | `Drill.run`, `Drill`, `WatchList.record_pass`, `Exercise`, `Exercise.run`, `Exercise.take_hint` | Which nestings a condition goes through. That a run with no difference, or several, costs the first try too, and that nothing else does. That only a miss at a nesting takes its passes away. |
+| Nothing else lists a nesting, adds a miss to one or takes its passes away. | `Drill.run`, `Drill` | The same. |
+| A nesting needs two passes. It gains one just when a condition that's written once is shown through it, with no hint or masked miss on that condition, and it has had no miss or pass in this rule. | `Drill.run`, `Drill`, `WatchList.record_pass`, `Exercise`, `Exercise.run`, `Exercise.take_hint` | Which nestings a condition goes through. That a run with no difference, or several, costs the first try too, and that nothing else does. |
 | While any nesting is uncleared, an uncleared one is chosen for the next rule, in turn. | `Drill.start_round`, `WatchList.deal` | That the rule really has it, and asks about a condition in it. All 144 nestings are tried at each size. The writer drafts rules until one will do, and isn't proved to stop. |
 | For a condition that's written once, any pair that follows the hint counts. | `needs` | That a hint can be followed, its wording, and hints for a repeated condition. |
 | A row of the truth table lists just the conditions that it can show. | `Round.could_show` | That a test set marks one pair for each condition that's shown. |

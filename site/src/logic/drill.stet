@@ -56,6 +56,16 @@ spec fn is_first_try_through(exercise: Exercise, condition: Condition, nesting: 
     and nestings_around(exercise.round.rule, condition).has(nesting)
 }
 
+// Whether the bench has a new miss on an open condition, whose first mask is at this nesting.
+spec fn is_fooled_by(exercise: Exercise, nesting: Nesting) -> Bool {
+  exercise.current_run() is none and any condition: Condition {
+    exercise.round.is_open(condition)
+      and misses(exercise.round.rule, exercise.bench, condition)
+      and masks(exercise.round.rule, exercise.bench, condition).first() is some(mask)
+      and Nesting.at(mask) == nesting
+  }
+}
+
 // Runs the two cases that are on the bench.
 pub fn Drill.run(edit self) {
   // The score doesn't depend on which valid pair it is, or on any earlier miss or hint.
@@ -78,17 +88,24 @@ pub fn Drill.run(edit self) {
   }
 
   // No nesting leaves the list. A clean pass brings it one nearer to being cleared, unless this
-  // rule has already given it a miss or a pass, and nothing else does.
+  // rule has already given it a miss or a pass, and nothing else does. It gains a miss and loses
+  // its passes only if it has just fooled her.
   claim every at, was in old @watch_list.traps {
     @watch_list.traps.get(at) is some(now)
       and now.nesting == was.nesting
       and if was.passes < 2
           and was.scored_in != @round_number
           and is_clean_pass(before, was.nesting) {
-            now.passes == was.passes + 1 and now.scored_in == @round_number
+            now == Trap { ..was, passes: was.passes + 1, scored_in: @round_number }
           } else {
-            now == was or (now.passes == 0 and now.scored_in == @round_number)
+            now == was
+              or (is_fooled_by(before, was.nesting) and now.is_one_miss_after(was, @round_number))
           }
+  }
+
+  // Nor does any other nesting join the list.
+  claim every at, now in @watch_list.traps {
+    at < old @watch_list.traps.size or is_fooled_by(before, now.nesting)
   }
 
   run = @exercise.run() else return

@@ -211,6 +211,7 @@ type Model {
   points: Int = 0,
   first_tries: Int = 0,
   spoiled: Set<(Int, Condition)> = Set(),
+  miss_counts: Map<Nesting, Int> = Map(),
   missed_in: Map<Nesting, Int> = Map(),
   passed_in: Map<Nesting, Set<Int>> = Map(),
 }
@@ -218,6 +219,7 @@ type Model {
 fn Model.miss(edit self, number: Int, rule: Rule, pair: Pair, condition: Condition) {
   @spoiled.add((number, condition))
   mask = masks(rule, pair, condition).first() else return
+  @miss_counts.get_or_insert(Nesting.at(mask), 0) += 1
   @missed_in[Nesting.at(mask)] = number
   @passed_in[Nesting.at(mask)] = Set()
 }
@@ -247,15 +249,32 @@ fn jump(edit drill: Drill, edit model: Model, stage: Stage) {
 }
 
 // A move's `choice` picks one of the open conditions, and its `row` one of that condition's pairs.
-type Move = show(choice: u8, row: u8) | miss(choice: u8, row: u8) | hint(choice: u8)
+// To `stray` is to run any two cases that don't test an open condition.
+type Move =
+  | show(choice: u8, row: u8)
+  | miss(choice: u8, row: u8)
+  | hint(choice: u8)
+  | stray(choice: u8, row: u8)
+
 type Moves = List<Move> where it.size <= 8
 type Sitting = List<(Moves, Stage)> where it.size <= 6
 
 fn play(edit drill: Drill, edit model: Model, move: Move) {
   (round, number) = (copy drill.exercise.round, drill.round_number)
   open = round.questions.filter(question => question.answer is none)
-  if open.is_empty() { return }
+  if open.is_empty() and move is not :stray(_, _) { return }
   match move {
+    :stray(choice, row) => {
+      cases = all_cases(round.count)
+      first = cases[row % cases.size]
+      pairs = cases
+        .map(second => Pair { first, second })
+        .filter(it => not open.any(question => it.differences() == [question.condition]))
+        .sorted_by(it => it.differences().size)
+      pair = pairs[choice % pairs.size]
+      try_pair(edit drill, pair)
+      if pair.differences().size != 1 { model.spoiled.add((number, drill.exercise.focus)) }
+    }
     :hint(choice) => {
       condition = open[choice % open.size].condition
       drill.exercise.turn_to(condition)
@@ -271,10 +290,11 @@ fn play(edit drill: Drill, edit model: Model, move: Move) {
       if pairs.is_empty() { return }
 
       pair = pairs[row % pairs.size]
+      is_rerun = drill.exercise.reported_run()?.pair == pair
       try_pair(edit drill, pair)
       if is_valid {
         model.show(number, round.rule, condition)
-      } else {
+      } else if not is_rerun {
         model.miss(number, round.rule, pair, condition)
       }
     }
@@ -294,6 +314,7 @@ test "any sitting agrees with a plain model, and can be reloaded at each move" (
       expect drill.points == model.points and drill.first_tries == model.first_tries
       expect drill.watch_list.traps.map(trap => (trap.nesting, Int(trap.passes)))
         == model.passed_in.map((nesting, rules) => (nesting, min(rules.size, 2)))
+      expect drill.watch_list.traps.map(trap => trap.misses) == model.miss_counts.values()
     }
 
     jump(edit drill, edit model, next_stage)

@@ -20,6 +20,13 @@ pub data Trap {
 
 pub fn Trap.is_cleared(self) -> Bool { @passes == passes_to_clear }
 
+pub spec fn Trap.is_one_miss_after(self, was: Trap, round: Int) -> Bool {
+  @misses == was.misses + 1
+    and @passes == 0
+    and @scored_in == round
+    and @known_rules == was.known_rules
+}
+
 pub data WatchList { traps: List<Trap> = [] }
 
 pub fn WatchList.is_due(self, nesting: Nesting) -> Bool {

@@ -26,6 +26,39 @@ test "a nesting that fools her is listed, returns in two new rules, and is then 
   expect tab.is_visible("1 cleared") and tab.count(css(".returning")) == 0
 }
 
+test "identical cases, or ones that differ in two conditions, take no pass away" {
+  set_time_limit(2m)
+  tab = open_on("(A or B) and C")
+  run_pair(tab, "TFT", "TTT")
+  for _ in 0..2 {
+    finish_round(tab)
+    tab.click("Next rule")
+  }
+
+  expect tab.texts(css(".trap small")) == ["1 miss · 1 of 2 clean passes"]
+  for (second, verdict) in [("FFF", "The two cases are the same"), ("TTF", "A and B differ")] {
+    run_pair(tab, "FFF", second)
+    expect tab.is_visible(verdict)
+    expect tab.texts(css(".trap small")) == ["1 miss · 1 of 2 clean passes"]
+  }
+}
+
+test "a miss on a condition that's been shown takes no pass away" {
+  tab = open_on("(A and B) or C")
+  run_pair(tab, "FFF", "TFF")
+  finish_round(tab)
+  tab.click("Next rule")
+  expect rule_on(tab).notation() == "A or (B and C)"
+  for (first, second, verdict) in [
+    ("FFT", "FTT", "B matters by itself"),
+    ("FFF", "FTF", "C masked B"),
+  ] {
+    run_pair(tab, first, second)
+    expect tab.is_visible(verdict)
+    expect tab.texts(css(".trap small")) == ["1 miss · 1 of 2 clean passes"]
+  }
+}
+
 test "a nesting comes back in a larger rule once the small ones are used up, even after a reload" {
   set_time_limit(2m)
   tab = open_on("(A and B) or C")
