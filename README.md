@@ -75,8 +75,10 @@ and none says what the page draws. What's in the last column is only tested.
 | Nothing else lists a nesting, adds a miss to one or takes its passes away. | `Drill.run`, `Drill` | The same. |
 | A nesting needs two passes. It gains one just when a condition that's written once is shown through it, with no hint or masked miss on that condition, and it has had no miss or pass in this rule. | `Drill.run`, `Drill`, `WatchList.record_pass`, `Exercise`, `Exercise.run`, `Exercise.take_hint` | Which nestings a condition goes through. That a run with no difference, or several, costs the first try too, and that nothing else does. |
 | While any nesting is uncleared, an uncleared one is chosen for the next rule, in turn. | `Drill.start_round`, `WatchList.deal` | That the rule really has it, and asks about a condition in it. All 144 nestings are tried at each size. The writer drafts rules until one will do, and isn't proved to stop. |
+| A new rule is never the one just before, or one that's noted for its nesting. Leaving a rule notes it for each nesting that had a miss or a pass there, and only a later miss drops it. | `Drill.start_round`, `write_new_rule`, `Drill.run` | That a rule grows only when its size is used up, which the writer takes to be so after 200 drafts that she knows. That rules which read the same are equal, and that the notes outlast a reload. |
 | For a condition that's written once, any pair that follows the hint counts. | `needs` | That a hint can be followed, its wording, and hints for a repeated condition. |
-| A row of the truth table lists just the conditions that it can show. | `Round.could_show` | That a test set marks one pair for each condition that's shown. |
+| A row of the truth table lists just the conditions that it can show. | `Round.could_show` | That the table has every row. |
+| A row of a test set is marked with a condition just when that isn't open, and the set holds the row's valid partner for it. The set is the colleague's cases and those of her answers. | `Round.shown_by`, `Round.test_set` | That nothing is marked before a review is checked. |
 
 These are **checked at run time**.
 

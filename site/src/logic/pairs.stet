@@ -104,7 +104,7 @@ pub fn find_pair_among(test_set: [Case], rule: Rule, condition: Condition) -> Pa
   none
 }
 
-proof fn has_one_partner(first: Case, condition: Condition) {
+pub proof fn has_one_partner(first: Case, condition: Condition) {
   claim every second: Case {
     differs_only_in(Pair { first, second }, condition) == (second == first.flipped(condition))
   }

@@ -1,6 +1,8 @@
 // One rule, the conditions that are asked about it, and the credit for showing them.
 import ./cases { Case, Condition, ConditionCount, conditions }
-import ./pairs { Pair, Verdict, differs_only_in, find_pair, find_pair_among, isolates, judge }
+import ./pairs {
+  Pair, Verdict, differs_only_in, find_pair, find_pair_among, has_one_partner, isolates, judge,
+}
 import ./rule { Rule, only_its_conditions_matter, times_written }
 
 // `answer` is the pair by which the trainee showed the condition, once she has.
@@ -180,6 +182,13 @@ pub fn Round.is_finished(self) -> Bool {
 
 // The inherited cases, and then each new one from the trainee's answers.
 pub fn Round.test_set(self) -> List<Case> {
+  claim every case: Case {
+    result.has(case)
+      == (@inherited.has(case) or any question in @questions {
+        question.answer is some(pair) and (case == pair.first or case == pair.second)
+      })
+  }
+
   var test_set = @inherited
   for question in @questions {
     if question.answer is some(pair) { test_set = pair.added_to(test_set) }
@@ -214,6 +223,15 @@ pub fn Round.shown_by(self, case: Case) -> List<Condition> {
     result.has(condition)
       == (not @is_open(condition)
         and any second in @test_set() { isolates(@rule, Pair { first: case, second }, condition) })
+  }
+
+  prove every condition: Condition {
+    every second: Case {
+      differs_only_in(Pair { first: case, second }, condition)
+        == (second == case.flipped(condition))
+    }
+  } by {
+    has_one_partner(case, condition)
   }
 
   test_set = @test_set()

@@ -91,6 +91,10 @@ pub fn WatchList.leave_rule(edit self, rule: Rule, round: Int) {
 }
 
 pub fn WatchList.known_rules(self, nesting: Nesting?) -> List<Rule> {
+  claim every trap in @traps {
+    trap.nesting != nesting or every rule in trap.known_rules { result.has(rule) }
+  }
+
   @traps.filter(trap => trap.nesting == nesting).flat_map(trap => trap.known_rules)
 }
 
