@@ -177,17 +177,7 @@ pub fn Drill.start_round(edit self, stage: Stage) {
     trap.nesting != @exercise.returning or not trap.known_rules.has(@exercise.round.rule)
   }
 
-  // A nesting is known from the rule of its last miss, and from those of its passes since.
-  claim every at, was in old @watch_list.traps {
-    @watch_list.traps.get(at) is some(now)
-      and if was.scored_in != old @round_number {
-        now.known_rules == was.known_rules
-      } else if was.passes == 0 {
-        now.known_rules == [left]
-      } else {
-        now.known_rules == was.known_rules + [left]
-      }
-  }
+  claim @watch_list.has_noted(left, old @round_number, old @watch_list)
 
   @watch_list.leave_rule(@exercise.round.rule, @round_number)
   @stage = stage

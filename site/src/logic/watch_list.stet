@@ -81,8 +81,24 @@ pub fn WatchList.record_pass(edit self, nestings: [Nesting], round: Int) {
   }
 }
 
+// A nesting is known from the rule of its last miss, and from those of its passes since.
+pub spec fn WatchList.has_noted(self, rule: Rule, round: Int, earlier: WatchList) -> Bool {
+  every at, was in earlier.traps {
+    @traps.get(at) is some(now)
+      and if was.scored_in != round {
+        now.known_rules == was.known_rules
+      } else if was.passes == 0 {
+        now.known_rules == [rule]
+      } else {
+        now.known_rules == was.known_rules + [rule]
+      }
+  }
+}
+
 // Notes the rule that she's leaving, on each nesting that it gave a miss or a pass.
 pub fn WatchList.leave_rule(edit self, rule: Rule, round: Int) {
+  claim @has_noted(rule, round, old self)
+
   for edit trap in @traps {
     if trap.scored_in != round { continue }
     if trap.passes == 0 { trap.known_rules.clear() }
