@@ -193,6 +193,17 @@ test "a save from before old rules were kept still avoids the rule that it was s
   }
 }
 
+// In Taxi, this rule is one of four for the nesting that's dealt, and it has the other nesting too.
+test "the rule that fooled her doesn't come back for another nesting, while its size has others" {
+  var drill = drill_on("(A or B) and C", seed: u32(each(1..=20)))
+  try_pair(edit drill, pair_of("TFF", "FFF"))
+  drill.start_round(:taxi)
+  drill.watch_list.record_miss(nestings_around(rule_of("A or B"), 0)[0], drill.round_number)
+  drill.start_round(:taxi)
+  expect drill.exercise.returning == drill.watch_list.traps[1].nesting
+  expect drill.exercise.round.count == 3 and drill.exercise.round.rule != rule_of("(A or B) and C")
+}
+
 test "a new miss frees the rules that a nesting was known from" {
   var drill = drill_on("(A or B) and C")
   try_pair(edit drill, pair_of("TFT", "TTT"))
