@@ -30,11 +30,12 @@ change got. If another condition masked it, that condition and its gate turn red
 - **Only a masked miss on an open condition counts against a nesting,** and only against its first
   mask's. It adds a miss there, and takes that nesting's passes away. A miss that cancels itself
   out, a miss on a shown condition, and a miss's second mask list no nesting.
-- **A nesting comes back in a new rule.** A rule that's built around a nesting is never the one where that
-  nesting last fooled you, one where you've passed it since, or the one just before. Two rules are
-  the same if they read the same in letters. If the stage's usual size has no other, the rule gets
-  more conditions, up to six. A save from before old rules were kept avoids only those from its
-  current rule on.
+- **A nesting comes back in a new rule.** A rule that's built around a nesting is never the one
+  where that nesting last fooled you, one where you've passed it since, or the one just before. Two
+  rules are the same if they read the same in letters. If the usual size has no other, the rule gets
+  more conditions, up to six. It also avoids such rules of your other uncleared nestings, but won't
+  grow to do that. This holds across reloads and jumps. A save from before old rules were kept
+  avoids only the rule that it was saved in, and later ones.
 - **The course** has five stages of two rules, and then endless practice. You can jump to any stage.
 - **A jump asks first if you've begun an unfinished rule:** you've run cases or taken a hint in it,
   have a condition ticked in its review, or have checked that review. Moving switches or choosing a

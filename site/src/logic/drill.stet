@@ -184,7 +184,18 @@ pub fn Drill.start_round(edit self, stage: Stage) {
   @round_number += 1
   returning = @watch_list.deal(@round_number)
   known = @watch_list.known_rules(returning) + [@exercise.round.rule]
-  @exercise = deal(@seed, @round_number, stage, @finished_in(stage), returning, known: known)
+
+  // A rule holds other nestings too, and any that's due could be passed from memory.
+  familiar = @watch_list.traps.filter(it => not it.is_cleared()).flat_map(it => it.known_rules)
+  @exercise = deal(
+    @seed,
+    @round_number,
+    stage,
+    @finished_in(stage),
+    returning,
+    known: known,
+    familiar: familiar,
+  )
 }
 
 fn deal(
@@ -194,10 +205,11 @@ fn deal(
   finished: Int,
   returning: Nesting?,
   known: [Rule] = [],
+  familiar: [Rule] = [],
 ) -> Exercise {
   var rng = random.stream(seed, number)
   plan = stage.plan(finished, edit rng)
-  written = write_new_rule(edit rng, plan.style, returning, known)
+  written = write_new_rule(edit rng, plan.style, returning, known, familiar: familiar)
 
   var inherited = List<Case>()
   if plan.is_handover {

@@ -23,16 +23,31 @@ pub data Style { count: RuleSize, negations: Negations = :anywhere, has_repeat: 
 // A rule that uses each of the first `count` conditions.
 pub data Written { rule: Rule, count: ConditionCount }
 
-// Writes a rule that's none of the known ones, with more conditions if the style has no other.
-pub fn write_new_rule(edit rng: Rng, style: Style, nesting: Nesting?, known: [Rule]) -> Written {
+// Writes a rule that's none of the `known` ones, with more conditions if the style has no other. It
+// isn't one of the `familiar` ones either, unless its size has only those left.
+pub fn write_new_rule(
+  edit rng: Rng,
+  style: Style,
+  nesting: Nesting?,
+  known: [Rule],
+  familiar: [Rule] = [],
+) -> Written {
   claim not known.has(result.rule)
 
-  var count = style.count, drafts = 0
+  var count = style.count, drafts = 0, spare: Written? = none
   loop {
+    invariant if spare is some(written) { not known.has(written.rule) }
+
     draft = write_rule(edit rng, Style { ..style, count }, nesting)
-    if not known.has(draft.rule) { return draft }
+    if not known.has(draft.rule) {
+      if not familiar.has(draft.rule) { return draft }
+      spare = draft
+    }
+
     drafts += 1
-    if drafts % drafts_per_size == 0 and draft.count < max_conditions { count = draft.count + 1 }
+    if drafts % drafts_per_size != 0 { continue }
+    if spare is some(written) { return written }
+    if draft.count < max_conditions { count = draft.count + 1 }
   }
 }
 

@@ -88,6 +88,17 @@ test "a rule grows just when its usual size has no new one, and six conditions a
   }
 }
 
+test "a rule that's only familiar is passed over if it can be, but never makes a rule grow" (
+  seed: Int,
+) {
+  (left, right) = (rule_of("(A or B) and C"), rule_of("A and (B or C)"))
+  style = Style { count: 3, negations: :nowhere }
+  nesting = nestings_around(left, 0)[0]
+  var rng = random.new(seed)
+  expect write_new_rule(edit rng, style, nesting, [], familiar: [left]).rule == right
+  expect write_new_rule(edit rng, style, nesting, [right], familiar: [left]).rule == left
+}
+
 test "a pair is said to be masked just when its outcome stays the same" (seed: Int, style: Style) {
   set_time_limit(2m)
   draft = written(seed, style, none)
