@@ -9,15 +9,6 @@ pages are experimental, and this one has only been tried in Chromium. Its engine
     stet prove
     stet release        # writes the site to site/dist
 
-## Questions for the owner
-
-The spec doesn't settle these. Each says what the page does today.
-
-- **Should more edited saves be refused?** One can show a negative score, list a nesting twice, or
-  have a rule number too large to go on from. If its cases differ in a switch that the rule hasn't
-  got, valid pairs are refused until she picks another condition or a row. Refusing such a save
-  would cost all of its progress.
-
 ## Using it
 
 Read the rule, set the switches for two cases, and run them. A logic diagram shows how far the
@@ -58,6 +49,11 @@ date.
 A save that can't be read gives way to a new drill, and the page says so until your first move. The
 old text then stays in the browser under "drill.unread", but the page can't bring it back.
 
+A hand-edited save that can be read is taken on trust, apart from the checks listed below. It can
+show a negative score, list a nesting twice, or have a rule number too large to go on from. If its
+cases differ in a switch that the rule hasn't got, valid pairs are refused until you pick another
+condition or a row.
+
 ## The rules that it keeps
 
 These are **proved**, for every rule of up to six conditions. A proof covers the calls that return,
@@ -76,7 +72,7 @@ and none says what the page draws. What's in the last column is only tested.
 | Nothing else lists a nesting, adds a miss to one or takes its passes away. | `Drill.run`, `Drill` | The same. |
 | A nesting needs two passes. It gains one just when a condition that's written once is shown through it, with no hint or masked miss on that condition, and it has had no miss or pass in this rule. | `Drill.run`, `Drill`, `WatchList.record_pass`, `Exercise`, `Exercise.run`, `Exercise.take_hint` | Which nestings a condition goes through. That a run with no difference, or several, costs the first try too, and that nothing else does. |
 | While any nesting is uncleared, an uncleared one is chosen for the next rule, in turn. | `Drill.start_round`, `WatchList.deal` | That the rule really has it, and asks about a condition in it. All 144 nestings are tried at each size. The writer drafts rules until one will do, and isn't proved to stop. |
-| A new rule is never the one just before, or one that's noted for its nesting. Leaving a rule notes it for each nesting that had a miss or a pass there, and only a later miss drops it. | `Drill.start_round`, `write_new_rule`, `Drill.run` | That a rule grows only when its size is used up, which the writer takes to be so after 200 drafts that she knows. That rules which read the same are equal, and that the notes outlast a reload. |
+| A new rule is never the one just before, or one that's noted for its nesting. Leaving a rule notes it for each nesting that had a miss or a pass there. A miss's rule replaces the earlier ones, and a pass's is added. | `Drill.start_round`, `WatchList.leave_rule`, `write_new_rule`, `Drill.run` | That a rule grows only when its size is used up, which the writer takes to be so after 200 drafts that she knows. That rules which read the same are equal, that the notes outlast reloads and other moves, and that other nestings' rules are avoided. |
 | For a condition that's written once, any pair that follows the hint counts. | `needs` | That a hint can be followed, its wording, and hints for a repeated condition. |
 | A row of the truth table lists just the conditions that it can show. | `Round.could_show` | That the table has every row. |
 | A row of a test set is marked with a condition just when that isn't open, and the set holds the row's valid partner for it. The set is the colleague's cases and those of her answers. | `Round.shown_by`, `Round.test_set` | That nothing is marked before a review is checked. |
@@ -91,9 +87,10 @@ These are **checked at run time**.
 
 The page itself is **only tested**. Page tests read back the verdicts, what turns red, the diagram,
 the tables and the score. They play the whole course, and try reloads, two tabs, a tab that's out of
-date, full or edited storage, and a phone's width. Below the page, generated sittings are compared
-with a plain model of the score and the list, and masks with a plain search of the rule and
-with its truth table.
+date, full or edited storage, and a phone's width. They also check when a jump asks first, and the
+message about a lost save. Below the page, generated sittings are compared with a plain model of the
+score, the list and the rules that she knows, and masks with a plain search of the rule and with its
+truth table.
 
 ## The code
 
