@@ -41,6 +41,32 @@ change got. If another condition masked it, that condition and its gate turn red
 - **Later rules repeat a condition,** which can cancel itself out, or leave a condition with no
   pair at all. The page says so, and doesn't ask about that one. A repeated condition needs only one
   of its two paths, so a mask on the other isn't blamed.
+- **A row keeps its number.** New rows go at the end, case 1 first, and no number is used twice in a
+  rule.
+
+### Trimming a finished set
+
+A set is *complete* when it holds a valid pair for every condition that has one, and *lean* when no
+complete set is smaller. A colleague's rows always stay, so a handover is compared only with sets
+that hold them all. Once a rule is finished, and not before, the page names the fewest cases. While
+your set could be smaller, it also says so by "Next rule". Trimming is optional, and never changes
+your points, your first tries or your nestings.
+
+- **Running a valid pair adds whichever of its cases the set lacks,** even if you've just run it.
+  Any other run gets its usual verdict, and adds nothing.
+- **Each row of your own can be dropped,** unless a condition would lose its last pair. The row then
+  stays, and the page names each such condition, until your next run or drop. "Shows" follows the
+  set as it stands, and every condition stays shown.
+- **"Show a smallest set"** is offered while the set isn't lean. It picks a lean set that keeps as
+  many of your rows as any does, and says what to add and to drop. It changes nothing, and stays in
+  view and up to date until your set is lean. If you then add rows, it's offered again.
+- **The score counts lean sets.** A rule counts once, as soon as it's finished and its set is lean,
+  unless you've asked for a smallest set in it by then. Misses and hints don't matter. Only starting
+  over lowers the count. A rule that's dealt again later, under a new number, can count again.
+- **A save from before trimming** keeps its progress, and its rows with their numbers. Only its rule
+  in hand and later ones can count as lean. If that rule is finished and lean, it counts at once.
+
+### Saving
 
 The ⓘ button lists the keys and lets you start over. Progress is kept in the browser. Tabs share one
 drill. If a tab is still showing a rule that another has left, a move there only brings it up to
