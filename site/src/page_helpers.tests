@@ -16,8 +16,12 @@ pub fn open_on(text: Str, inherited: List<Text> = []) -> BrowserTab {
   var drill = Drill(7)
   drill.exercise = Exercise(:ignition, round)
 
+  open_saved(json.encode(drill))
+}
+
+pub fn open_saved(saved_text: Str) -> BrowserTab {
   tab = open_blank_tab()
-  tab.store(:local, "drill", json.encode(drill))
+  tab.store(:local, "drill", saved_text)
   tab.visit("/")
   tab
 }

@@ -33,6 +33,11 @@ test "a save that contradicts itself is refused" {
     (`"focus":3`, `"focus":5`),
     (`"stumbled":[3]`, `"stumbled":[]`),
     (`"same_outcome":3`, `"counts":3`),
+    // These lose a colleague's row, lose her pair's row, repeat a number, and would use one again.
+    (`[{"switches":1},2],`, ""),
+    (`,[{"switches":4},3]`, ""),
+    (`[{"switches":4},3]`, `[{"switches":4},2]`),
+    (`"last_number":3`, `"last_number":2`),
   )
 
   expect json.try_decode<Exercise>(saved.replace(right, wrong)) is none

@@ -30,8 +30,8 @@ fn why_unshown(round: Round, condition: Condition) -> Text {
 // As in "2 and 5".
 fn numbers(round: Round, pair: Pair) -> Text {
   var found = List<Text>()
-  for i, case in round.test_set() {
-    if case == pair.first or case == pair.second { found.push("{i + 1}") }
+  for case, number in round.rows.numbers {
+    if case == pair.first or case == pair.second { found.push("{number}") }
   }
 
   found.join(" and ")

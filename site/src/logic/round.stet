@@ -3,6 +3,7 @@ import ./cases { Case, Condition, ConditionCount, conditions }
 import ./pairs {
   Pair, Verdict, differs_only_in, find_pair, find_pair_among, has_one_partner, isolates, judge,
 }
+import ./rows { Rows }
 import ./rule { Rule, only_its_conditions_matter, times_written }
 
 // `answer` is the pair by which the trainee showed the condition, once she has.
@@ -17,6 +18,7 @@ pub type Round {
   pub readonly covers_rule: Bool,
   pub readonly inherited: List<Case>,
   pub readonly questions: List<Question>,
+  pub readonly rows: Rows,
 }
   claim @covers_rule == covers(@count, @rule)
   // Every condition that's asked about has a pair that the switches can be set to.
@@ -34,6 +36,11 @@ pub type Round {
   // Only a pair that counts is ever taken as an answer.
   claim every question in @questions {
     if question.answer is some(pair) { isolates(@rule, pair, question.condition) }
+  }
+  // The set keeps the colleague's rows, and a pair for each condition that she has shown.
+  claim every case in @inherited { @rows.numbers.has(case) }
+  claim every question in @questions {
+    question.answer is none or shows(@rows.numbers.keys(), @rule, question.condition)
   }
 
 // Whether the first `count` conditions include all of the rule's, and stop at its last.
@@ -121,7 +128,7 @@ fn Round.on_first(count: ConditionCount, take rule: Rule, take inherited: List<C
   }
 
   covers_rule = count == rule.condition_count()
-  Round { rule, count, covers_rule, inherited, questions }
+  Round { rule, count, covers_rule, inherited, questions, rows: Rows(inherited) }
 }
 
 pub fn Round.is_open(self, condition: Condition) -> Bool { @questions.has(Question { condition }) }
@@ -158,6 +165,12 @@ pub fn Round.submit(edit self, pair: Pair) -> Verdict {
     if isolates(@rule, pair, condition) { not @is_open(condition) }
   }
 
+  // The pair that earns a point joins the set, and no other case does.
+  claim every case: Case {
+    @rows.numbers.has(case)
+      == ((old @rows).numbers.has(case) or (earns and (case == pair.first or case == pair.second)))
+  }
+
   // A miss takes nothing away, and no pair uses up the chance to show another condition.
   claim if not earns { identical(self, old self) }
   claim every condition: Condition {
@@ -166,7 +179,10 @@ pub fn Round.submit(edit self, pair: Pair) -> Verdict {
 
   verdict = judge(@rule, pair)
   :counts(condition) = verdict else return verdict
-  if @questions.find(Question { condition }) is some(at) { @questions[at].answer = pair }
+  at = @questions.find(Question { condition }) else return verdict
+  @rows.add(pair.first)
+  @rows.add(pair.second)
+  @questions[at].answer = pair
   verdict
 }
 
@@ -180,22 +196,8 @@ pub fn Round.is_finished(self) -> Bool {
   @first_open() is none
 }
 
-// The inherited cases, and then each new one from the trainee's answers.
-pub fn Round.test_set(self) -> List<Case> {
-  claim every case: Case {
-    result.has(case)
-      == (@inherited.has(case) or any question in @questions {
-        question.answer is some(pair) and (case == pair.first or case == pair.second)
-      })
-  }
-
-  var test_set = @inherited
-  for question in @questions {
-    if question.answer is some(pair) { test_set = pair.added_to(test_set) }
-  }
-
-  test_set
-}
+// The cases in the order of their rows.
+pub fn Round.test_set(self) -> List<Case> { @rows.numbers.keys() }
 
 pub type Standing = open | answered(Pair) | inherited(Pair) | impossible
 
@@ -247,23 +249,33 @@ pub fn Round.could_show(self, case: Case) -> List<Condition> {
   conditions(@count).filter(condition => judge(@rule, Pair.flipping(case, condition)) is :counts(_))
 }
 
-// A saved round is played again as it's read, so no saved text can break the claims above.
+// A saved round is played again as it's read, so no saved text can break the claims above. A save
+// from before rows kept their numbers has no `rows`, and gets them in the order of its answers.
 pub data SavedRound {
   rule: Rule,
   count: ConditionCount,
   inherited: List<Case>,
   answers: List<Pair>,
+  rows: Rows? = none,
 }
 
 pub Round is StandIn {
   fn stand_in(self) -> SavedRound {
     answers = @questions.filter_map(question => question.answer)
-    SavedRound { rule: @rule, count: @count, inherited: @inherited, answers }
+    SavedRound { rule: @rule, count: @count, inherited: @inherited, answers, rows: @rows }
   }
 
   fn from_stand_in(take saved: SavedRound) -> Round? {
     var round = Round.on_first(saved.count, saved.rule, saved.inherited)
     for pair in saved.answers { _ = round.submit(pair) }
-    round
+    rows = saved.rows else return round
+    if round.can_have(rows.numbers.keys()) { Round { ..round, rows } } else { none }
   }
+}
+
+// Whether a set has the colleague's rows, and a pair for each condition that she has shown.
+fn Round.can_have(self, test_set: [Case]) -> Bool {
+  @inherited.all(case => test_set.has(case)) and @questions.all(question => {
+    question.answer is none or find_pair_among(test_set, @rule, question.condition) is not none
+  })
 }

@@ -8,7 +8,7 @@ test "a round is finished by one pair for each condition, which can share cases"
   expect round.points() == 2 and not round.is_finished()
   expect round.submit(pair_of("TFT", "TFF")) == :counts(2)
   expect round.points() == 3 and round.is_finished()
-  expect round.test_set() == ["FTF", "TTF", "TFF", "TFT"].map(text => case_of(text))
+  expect round.test_set() == ["TFF", "TTF", "FTF", "TFT"].map(text => case_of(text))
 }
 
 test "showing a condition again earns nothing more" {

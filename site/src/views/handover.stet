@@ -7,7 +7,7 @@ import ./case_table { CaseTable }
 import ./formula { Letter }
 
 pub view Handover() {
-  live cases = session.round.inherited
+  live cases = session.round.test_set()
   live is_checked = session.exercise.phase is :reviewed
   live shows = if @is_checked { @cases.map(case => session.round.shown_by(case)) } else { [] }
 
@@ -19,7 +19,7 @@ pub view Handover() {
       </p>
     </hgroup>
     <div class="sheets">
-      <CaseTable label="{session.author}’s test set" cases={@cases} shows={@shows}/>
+      <CaseTable label="{session.author}’s test set" rows={session.round.rows} shows={@shows}/>
       <div class="suspects" aria-live="polite">
         for condition in conditions(session.round.count) {
           <Suspect condition={condition} is_checked={@is_checked}/>

@@ -2,6 +2,7 @@
 import icons { Icon }
 import widgets/dialog
 import ../logic/cases { all_cases }
+import ../logic/rows { Rows }
 import ../session
 import ./case_table { CaseTable }
 
@@ -22,7 +23,7 @@ pub view TestSet() {
     } else {
       <CaseTable
         label="Test set"
-        cases={@cases}
+        rows={session.round.rows}
         shows={@cases.map(case => session.round.shown_by(case))}
       >
         view actions(number, case) {
@@ -59,7 +60,7 @@ view TruthTable(on.close) {
     </p>
     <CaseTable
       label="Truth table"
-      cases={@rows}
+      rows={Rows(@rows)}
       shows={@rows.map(case => session.round.could_show(case))}
     />
     <footer><button on.click={on.close()}>"Close"</button></footer>

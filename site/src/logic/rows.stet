@@ -1,0 +1,41 @@
+// The numbered rows of a test set.
+import json { Json }
+import ./cases { Case }
+
+// `numbers` has each case's row number, in order. `last_number` is the last that was given out.
+pub type Rows { pub readonly numbers: Map<Case, Int> = Map(), pub readonly last_number: Int = 0 }
+  claim every _, number in @numbers { number <= @last_number }
+  claim every one, number in @numbers {
+    every another, other_number in @numbers { one == another or number != other_number }
+  }
+  // A row keeps its number, and a new row gets one that hasn't been used.
+  claim every method {
+    @last_number >= old @last_number and every case, number in @numbers {
+      if (old @numbers).has(case) {
+        (old @numbers).get(case) == number
+      } else {
+        number > old @last_number
+      }
+    }
+  }
+
+pub Rows is Json
+
+pub fn Rows.new(cases: [Case]) -> Rows {
+  claim every case: Case { result.numbers.has(case) == cases.has(case) }
+
+  var rows = Rows {}
+  for case in cases { rows.add(case) }
+  rows
+}
+
+// Puts the case at the end, unless it already has a row.
+pub fn Rows.add(edit self, case: Case) {
+  claim every other: Case {
+    @numbers.has(other) == (other == case or (old @numbers).has(other))
+  }
+
+  if @numbers.has(case) { return }
+  @last_number += 1
+  @numbers[case] = @last_number
+}
