@@ -36,6 +36,8 @@ pub fn Pair.differences(self) -> List<Condition> {
 
 pub fn Pair.fits(self, count: ConditionCount) -> Bool { @first.fits(count) and @second.fits(count) }
 
+pub fn Pair.is_in(self, test_set: [Case]) -> Bool { test_set.has(@first) and test_set.has(@second) }
+
 // The test set, followed by whichever of the two cases it hasn't got.
 pub fn Pair.added_to(self, take test_set: List<Case>) -> List<Case> {
   for case in [@first, @second] {
@@ -81,6 +83,17 @@ pub fn find_pair(rule: Rule, count: ConditionCount, condition: Condition) -> Pai
   }
 
   find_pair_among(all_cases(count), rule, condition)
+}
+
+// Each pair in the truth table that shows the condition, with the case where it's false first.
+pub fn valid_pairs(rule: Rule, count: ConditionCount, condition: Condition) -> List<Pair> {
+  var found = List<Pair>()
+  for case in all_cases(count) {
+    pair = Pair.flipping(case, condition)
+    if not case.is_on(condition) and judge(rule, pair) == :counts(condition) { found.push(pair) }
+  }
+
+  found
 }
 
 // Searches a test set for a pair that shows the condition.

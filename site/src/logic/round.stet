@@ -2,9 +2,11 @@
 import ./cases { Case, Condition, ConditionCount, conditions }
 import ./pairs {
   Pair, Verdict, differs_only_in, find_pair, find_pair_among, has_one_partner, isolates, judge,
+  valid_pairs,
 }
 import ./rows { Rows }
 import ./rule { Rule, only_its_conditions_matter, times_written }
+import ./smallest { smallest_holding }
 
 // `answer` is the pair by which the trainee showed the condition, once she has.
 pub data Question { condition: Condition, answer: Pair? = none }
@@ -198,6 +200,15 @@ pub fn Round.is_finished(self) -> Bool {
 
 // The cases in the order of their rows.
 pub fn Round.test_set(self) -> List<Case> { @rows.numbers.keys() }
+
+// A lean set that keeps as many of her rows as any does. There's none until the round is finished.
+pub fn Round.smallest_set(self) -> List<Case>? {
+  if not @is_finished() { return none }
+
+  var choices = List<List<Pair>>()
+  for question in @questions { choices.push(valid_pairs(@rule, @count, question.condition)) }
+  smallest_holding(@inherited, choices, @test_set())
+}
 
 pub type Standing = open | answered(Pair) | inherited(Pair) | impossible
 

@@ -5,6 +5,7 @@ import ./cases { Case }
 // `numbers` has each case's row number, in order. `last_number` is the last that was given out.
 pub type Rows { pub readonly numbers: Map<Case, Int> = Map(), pub readonly last_number: Int = 0 }
   claim every _, number in @numbers { number <= @last_number }
+  // allow(slow-guard): there are only 64 cases.
   claim every one, number in @numbers {
     every another, other_number in @numbers { one == another or number != other_number }
   }

@@ -17,7 +17,9 @@ header, footer, .questions { display: flex; flex-wrap: wrap; align-items: center
 header { justify-content: space-between }
 h3 { margin: 0; font-size: 1.15rem }
 .hint { flex: 1 1 16rem; margin: 0 0.5rem; outline: none; color: var(--tested) }
-.onward { margin-inline-start: auto }
+.onward { display: flex; align-items: center; gap: 0.75rem; margin-inline-start: auto }
+.onward button { flex: none }
+.could-trim { margin: 0; color: var(--tested); font-size: 0.9rem }
 
 .question {
   display: inline-flex;

@@ -23,10 +23,17 @@ pub view Bench() {
         <Icon name={icons.play}/>"Run both cases"
       </button>
       if not session.round.is_open(@focus) {
-        <button class="primary onward" autofocus on.click={session.go_on()}>
-          if session.round.is_finished() { "Next rule" } else { "Next condition" }
-          <Icon name={icons.arrow_right}/>
-        </button>
+        <div class="onward">
+          if session.fewer_cases is some(fewest) {
+            <p class="could-trim">
+              "Your {session.round.rows.numbers.size} cases could be trimmed to {fewest}."
+            </p>
+          }
+          <button class="primary" autofocus on.click={session.go_on()}>
+            if session.round.is_finished() { "Next rule" } else { "Next condition" }
+            <Icon name={icons.arrow_right}/>
+          </button>
+        </div>
       } else if session.exercise.hinted.has(@focus) {
         <p class="hint" tabindex="-1" autofocus>
           {hint(session.round.rule, session.round.count, @focus)}

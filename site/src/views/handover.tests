@@ -25,7 +25,8 @@ test "she finds the gaps in a colleague's set, and then completes it" {
   tab.click("C in case 2")
   tab.click("Run both cases")
   run_pair(tab, "TFF", "TTF")
-  expect tab.is_visible("2 points") and tab.is_visible("The set is complete, with 6 cases.")
+  expect tab.is_visible("2 points")
+  expect tab.is_visible("The set is complete, with 6 cases. That's the fewest possible.")
   expect rows_of(tab, ".test-set") == ["1TTTTA", "2FTTFA", "3TFTTC", "4FFFF", "5TFFFBC", "6TTFTB"]
 }
 

@@ -43,7 +43,14 @@ pub view TestSet() {
       }
     }
     if session.round.is_finished() {
-      <p class="success">"The set is complete, with {@cases.size} cases."</p>
+      <p class="success">
+        "The set is complete, with {@cases.size} cases. "
+        if session.fewer_cases is some(fewest) {
+          "It can be done in {fewest}."
+        } else {
+          "That's the fewest possible."
+        }
+      </p>
       <button on.click={@shows_truth_table = true}>"See every valid pair"</button>
       if @shows_truth_table { <TruthTable on.close={@shows_truth_table = false}/> }
     }

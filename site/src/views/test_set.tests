@@ -1,4 +1,4 @@
-import test_tabs
+import test_tabs { css }
 import ../page_helpers { open_on, open_saved, rows_of, run_pair }
 
 with test_tabs
@@ -12,7 +12,7 @@ test "the set gathers the pairs that count, and lists a shared case once" {
   expect not tab.is_visible("See every valid pair")
   run_pair(tab, "TF", "TT")
   expect rows_of(tab, ".test-set") == ["1FFFA", "2TFTAB", "3TTFB"]
-  expect tab.is_visible("The set is complete, with 3 cases.")
+  expect tab.is_visible("The set is complete, with 3 cases. That's the fewest possible.")
 
   tab.click("See every valid pair")
   expect rows_of(tab, "dialog") == ["1FFFA", "2TFTAB", "3FTF", "4TTFB"]
@@ -51,4 +51,15 @@ test "an older save keeps its progress, and its rows with their numbers" {
   run_pair(tab, "FFT", "TFT")
   expect rows_of(tab, ".test-set") == ["1TFFFBC", "2TTFTB", "3TFTTAC", "4FFTFA"]
   expect tab.is_visible("3 points")
+}
+
+test "the fewest cases are named once the rule is finished, and also by the way on" {
+  tab = open_on("A and (B or C)")
+  run_pair(tab, "FTT", "TTT")
+  run_pair(tab, "TFF", "TTF")
+  expect tab.count(css(".success, .could-trim")) == 0
+  run_pair(tab, "TFF", "TFT")
+  expect tab.is_visible("The set is complete, with 5 cases. It can be done in 4.")
+  expect tab.texts(css(".onward > *")) == ["Your 5 cases could be trimmed to 4.", "Next rule"]
+  expect tab.is_focused("Next rule")
 }
