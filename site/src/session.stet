@@ -57,6 +57,8 @@ pub fn turn_to(condition: Condition) { play(it => it.exercise.turn_to(condition)
 
 pub fn start_from(case: Case) { play(it => it.exercise.start_from(case)) }
 
+pub fn drop_row(number: Int) { play(it => it.exercise.drop_row(number)) }
+
 pub fn suspect(condition: Condition, is_suspected: Bool) {
   play(it => it.exercise.suspect(condition, is_suspected))
 }

@@ -22,6 +22,7 @@ pub fn Run.masks(self, rule: Rule) -> List<Meeting> {
 
 // `returning` is the nesting that the rule was built around. `stumbled` has the conditions that can
 // no longer be shown at the first try, and `suspects` has those that were ticked in a review.
+// `last_drop` is the row that she last tried to drop, until her next run.
 pub type Exercise {
   pub readonly system: System,
   pub readonly round: Round,
@@ -33,6 +34,7 @@ pub type Exercise {
   last_run: Run? = none,
   pub readonly stumbled: Set<Condition> = Set(),
   pub readonly hinted: Set<Condition> = Set(),
+  pub readonly last_drop: Int? = none,
 }
   // These four are tested as a save is read, and one that breaks them gives way to a new drill.
   claim @round.covers_rule
@@ -152,6 +154,13 @@ pub fn Exercise.take_hint(edit self) {
   @stumbled.add(@focus)
 }
 
+// It goes by the row's number, so a tab that's out of date can't drop a case that has since been
+// dropped and added again.
+pub fn Exercise.drop_row(edit self, number: Int) {
+  @last_drop = number
+  if @round.rows.case_in(number) is some(case) { @round.drop(case) }
+}
+
 // Returns none if these cases have just been run, so that one miss isn't counted twice.
 pub fn Exercise.run(edit self) -> Run? {
   claim @bench == old @bench and @round.rule == old @round.rule and identical(@hinted, old @hinted)
@@ -171,6 +180,9 @@ pub fn Exercise.run(edit self) -> Run? {
     if result is not none and misses(@round.rule, @bench, condition) { @stumbled.has(condition) }
   }
 
+  // She may have dropped one of these cases since she last ran them.
+  @round.add(@bench)
+  @last_drop = none
   if @current_run() is not none { return none }
 
   differences = @bench.differences()

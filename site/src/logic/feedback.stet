@@ -1,6 +1,6 @@
-// What the page says about a run.
+// What the page says about a run, and about trimming.
 import ./cases { Condition, letter }
-import ./exercise { Run }
+import ./exercise { Exercise, Run }
 import ./masking { Meeting, causes, masks }
 import ./pairs { Pair }
 import ./rule { Rule }
@@ -68,6 +68,13 @@ fn explain_miss(rule: Rule, pair: Pair, condition: Condition) -> Feedback {
 
 fn also_masks(mask: Meeting) -> Text {
   "It’s also masked at an “{mask.gate.word}”, where {mask.other.bracketed()} is {mask.gate.deciding}."
+}
+
+// Why the row that she last tried to drop is still there.
+pub fn refusal(exercise: Exercise) -> Text? {
+  number = try exercise.last_drop
+  needing = exercise.round.needing(try exercise.round.rows.case_in(number))
+  if needing.is_empty() { none } else { "Row {number} is needed for {listed(needing)}." }
 }
 
 // As in "A, B and D".

@@ -201,6 +201,31 @@ pub fn Round.is_finished(self) -> Bool {
 // The cases in the order of their rows.
 pub fn Round.test_set(self) -> List<Case> { @rows.numbers.keys() }
 
+// Once the round is finished, a valid pair adds whichever of its cases the set lacks.
+pub fn Round.add(edit self, pair: Pair) {
+  if not @is_finished() or judge(@rule, pair) is not :counts(_) { return }
+  @rows.add(pair.first)
+  @rows.add(pair.second)
+}
+
+// The conditions that would lose their last pair if this case left the set.
+pub fn Round.needing(self, case: Case) -> List<Condition> {
+  test_set = @test_set()
+  rest = test_set.filter(other => other != case)
+  conditions(@count).filter(condition => {
+    find_pair_among(test_set, @rule, condition) is not none
+      and find_pair_among(rest, @rule, condition) is none
+  })
+}
+
+// Whether she may try to drop the case, which she can't do to a colleague's.
+pub fn Round.offers_drop(self, case: Case) -> Bool { @is_finished() and not @inherited.has(case) }
+
+// Takes one of her own cases out of a finished set, unless it's needed.
+pub fn Round.drop(edit self, case: Case) {
+  if @offers_drop(case) and @needing(case).is_empty() { @rows.remove(case) }
+}
+
 // A lean set that keeps as many of her rows as any does. There's none until the round is finished.
 pub fn Round.smallest_set(self) -> List<Case>? {
   if not @is_finished() { return none }

@@ -40,3 +40,21 @@ pub fn Rows.add(edit self, case: Case) {
   @last_number += 1
   @numbers[case] = @last_number
 }
+
+pub fn Rows.remove(edit self, case: Case) {
+  claim every other: Case {
+    @numbers.has(other) == (other != case and (old @numbers).has(other))
+  }
+
+  @numbers.retain((other, _) => other != case)
+}
+
+pub fn Rows.case_in(self, number: Int) -> Case? {
+  claim every case: Case { (result == case) == (@numbers.get(case) == number) }
+
+  for case, its_number in @numbers {
+    if its_number == number { return case }
+  }
+
+  none
+}

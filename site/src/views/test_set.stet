@@ -2,6 +2,7 @@
 import icons { Icon }
 import widgets/dialog
 import ../logic/cases { all_cases }
+import ../logic/feedback { refusal }
 import ../logic/rows { Rows }
 import ../session
 import ./case_table { CaseTable }
@@ -28,12 +29,21 @@ pub view TestSet() {
       >
         view actions(number, case) {
           <button
-            class="plain reuse"
+            class="plain row-action"
             aria-label="Start from row {number}"
             on.click={session.start_from(case)}
           >
             <Icon name={icons.files}/>
           </button>
+          if session.round.offers_drop(case) {
+            <button
+              class="plain row-action"
+              aria-label="Drop row {number}"
+              on.click={session.drop_row(number)}
+            >
+              <Icon name={icons.trash_2}/>
+            </button>
+          }
         }
       </CaseTable>
       if not session.round.is_finished() {
@@ -43,18 +53,25 @@ pub view TestSet() {
       }
     }
     if session.round.is_finished() {
-      <p class="success">
-        "The set is complete, with {@cases.size} cases. "
-        if session.fewer_cases is some(fewest) {
-          "It can be done in {fewest}."
-        } else {
-          "That's the fewest possible."
-        }
-      </p>
+      <Trimming/>
       <button on.click={@shows_truth_table = true}>"See every valid pair"</button>
       if @shows_truth_table { <TruthTable on.close={@shows_truth_table = false}/> }
     }
   </section>
+}
+
+view Trimming() {
+  <div class="trimming" role="status">
+    if refusal(session.exercise) is some(reason) { <p class="alert warning refusal">{reason}</p> }
+    <p class="success">
+      "The set is complete, with {session.round.rows.numbers.size} cases. "
+      if session.fewer_cases is some(fewest) {
+        "It can be done in {fewest}."
+      } else {
+        "That's the fewest possible."
+      }
+    </p>
+  </div>
 }
 
 view TruthTable(on.close) {

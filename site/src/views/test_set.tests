@@ -1,4 +1,4 @@
-import test_tabs { css }
+import test_tabs { BrowserTab, css, open_tab }
 import ../page_helpers { open_on, open_saved, rows_of, run_pair }
 
 with test_tabs
@@ -62,4 +62,130 @@ test "the fewest cases are named once the rule is finished, and also by the way 
   expect tab.is_visible("The set is complete, with 5 cases. It can be done in 4.")
   expect tab.texts(css(".onward > *")) == ["Your 5 cases could be trimmed to 4.", "Next rule"]
   expect tab.is_focused("Next rule")
+}
+
+// The ticket's first case, as far as a set of five rows.
+fn five_rows() -> BrowserTab {
+  tab = open_on("A and (B or C)")
+  for (first, second) in [("FTT", "TTT"), ("TFF", "TTF"), ("TFF", "TFT")] {
+    run_pair(tab, first, second)
+  }
+
+  tab
+}
+
+fn six_rows() -> BrowserTab {
+  tab = five_rows()
+  run_pair(tab, "FTF", "TTF")
+  tab
+}
+
+fn drop_rows(tab: BrowserTab, numbers: [Int]) {
+  for number in numbers { tab.click("Drop row {number}") }
+}
+
+test "until the rule is finished, no row can be dropped, and a second pair adds none" {
+  tab = open_on("A and (B or C)")
+  run_pair(tab, "FTT", "TTT")
+  run_pair(tab, "TFF", "TTF")
+  run_pair(tab, "FTF", "TTF")
+  expect rows_of(tab, ".test-set").size == 4 and not tab.is_visible("Drop row 1")
+  run_pair(tab, "TFF", "TFT")
+  expect tab.is_visible("Drop row 1")
+}
+
+test "she trims a set by adding a pair, and dropping the rows that it frees" {
+  tab = five_rows()
+  rows: List<Text> = ["1FTTFA", "2TTTTA", "3TFFFBC", "4TTFTB", "5TFTTC"]
+  expect rows_of(tab, ".test-set") == rows and tab.count(css(".refusal")) == 0
+  tab.click("Drop row 3")
+  expect tab.texts(css(".refusal")) == ["Row 3 is needed for B and C."]
+  tab.click("Drop row 1")
+  tab.reload()
+  expect tab.texts(css(".refusal")) == ["Row 1 is needed for A."]
+  expect rows_of(tab, ".test-set") == rows
+
+  run_pair(tab, "FTF", "TTF")
+  expect tab.count(css(".refusal")) == 0
+  tab.click("Drop row 1")
+  expect rows_of(tab, ".test-set") == ["2TTTT", "3TFFFBC", "4TTFTAB", "5TFTTC", "6FTFFA"]
+  expect tab.is_focused(css(".case-table"))
+  tab.click("Drop row 2")
+  expect rows_of(tab, ".test-set") == ["3TFFFBC", "4TTFTAB", "5TFTTC", "6FTFFA"]
+  expect tab.is_visible("The set is complete, with 4 cases. That's the fewest possible.")
+  expect tab.count(css(".could-trim, .refusal")) == 0 and tab.count(css(".question.shown")) == 3
+  expect tab.is_visible("3 points") and tab.is_visible("3 at the first try")
+}
+
+test "a colleague's rows always stay, and count toward the fewest" {
+  tab = open_on("(A and B) or (C and D)", inherited: ["FTFT", "TTFT", "FTTT", "FFFF"])
+  for label in ["B has no pair", "Check my review", "Fill the gaps"] { tab.click(label) }
+  run_pair(tab, "TFFF", "TTFF")
+  run_pair(tab, "FFTF", "FFTT")
+  expect tab.is_visible("The set is complete, with 8 cases. It can be done in 6.")
+  for number in 1..=8 { expect tab.is_visible("Drop row {number}") == (number > 4) }
+  run_pair(tab, "TTFT", "TFFT")
+  run_pair(tab, "FTTT", "FTTF")
+  drop_rows(tab, [5, 6, 7, 8])
+  expect rows_of(tab, ".test-set")
+    == ["1FTFTFAC", "2TTFTTAB", "3FTTTTCD", "4FFFFF", "9TFFTFB", "10FTTFFD"]
+  expect tab.is_visible("2 points")
+}
+
+test "a condition that can't be shown needs no case" {
+  tab = open_on("A and (B or (C and not A))")
+  run_pair(tab, "FTF", "TTF")
+  run_pair(tab, "TFT", "TTT")
+  expect tab.is_visible("The set is complete, with 4 cases. It can be done in 3.")
+  run_pair(tab, "TFF", "TTF")
+  drop_rows(tab, [3, 4])
+  expect rows_of(tab, ".test-set") == ["1FTFFA", "2TTFTAB", "5TFFFB"]
+  expect tab.is_visible("The set is complete, with 3 cases. That's the fewest possible.")
+}
+
+test "a dropped case comes back under a new number, and a miss adds nothing" {
+  tab = six_rows()
+  tab.click("Drop row 6")
+  tab.click("Run both cases")
+  run_pair(tab, "FFF", "TFF")
+  expect tab.is_visible("B and C masked A") and tab.count(css(".trap")) == 0
+  tab.reload()
+  expect rows_of(tab, ".test-set") == ["1FTTFA", "2TTTTA", "3TFFFBC", "4TTFTAB", "5TFTTC", "7FTFFA"]
+  tab.click("Climb")
+  expect tab.is_visible("Rule 2 · Anti-ice") and not tab.is_visible("Leave it")
+}
+
+// A tab that still shows six rows, though another has taken these steps.
+fn out_of_date_after(steps: [Text]) -> BrowserTab {
+  other = six_rows()
+  older = other.stored(:local, "drill")
+  for label in steps { other.click(label) }
+  newer = other.stored(:local, "drill")
+  other.close()
+
+  tab = open_saved(older else panic("nothing was saved"))
+  tab.store(:local, "drill", newer, is_heard: false)
+  expect rows_of(tab, ".test-set").size == 6
+  tab
+}
+
+test "two tabs can't drop both of a condition's pairs" {
+  tab = out_of_date_after(["Drop row 1"])
+  tab.click("Drop row 6")
+  expect tab.is_visible("Row 6 is needed for A.")
+  expect rows_of(tab, ".test-set") == ["2TTTT", "3TFFFBC", "4TTFTAB", "5TFTTC", "6FTFFA"]
+}
+
+test "dropping a row that another tab has dropped takes no other row" {
+  tab = out_of_date_after(["Drop row 6", "Run both cases"])
+  tab.click("Drop row 6")
+  expect rows_of(tab, ".test-set").last() == "7FTFFA" and tab.count(css(".refusal")) == 0
+}
+
+test "tabs share the trimming" {
+  one = six_rows()
+  another = open_tab("/")
+  one.click("Drop row 1")
+  another.click("Drop row 2")
+  expect rows_of(one, ".test-set") == ["3TFFFBC", "4TTFTAB", "5TFTTC", "6FTFFA"]
 }
