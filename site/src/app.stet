@@ -26,6 +26,7 @@ view Page() {
       <p class="score">
         <b>{session.drill.points.with_noun("point", "points")}</b>
         <small>"{session.drill.first_tries} at the first try"</small>
+        <small>{session.drill.lean_sets().with_noun("lean set", "lean sets")}</small>
       </p>
       <Help/>
     </header>

@@ -19,15 +19,8 @@ pub live exercise = @drill.exercise
 pub live round = @exercise.round
 pub live rule_in_hand = (@drill.round_number, @round.rule)
 pub live author = colleague_in(@drill.round_number)
-pub live smallest_set = @round.smallest_set()
+pub live fewer_cases = @round.fewer_cases()
 pub live current_run = @exercise.current_run()
-
-// The fewest cases, while her finished set has more.
-pub live fewer_cases: Int? = if @smallest_set is some(set) and set.size < @round.rows.numbers.size {
-  set.size
-} else {
-  none
-}
 
 // Where the run on the bench was masked, and the conditions that are to blame.
 pub live masks = @current_run?.masks(@round.rule) else []

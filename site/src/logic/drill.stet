@@ -23,6 +23,7 @@ pub type Drill {
   pub readonly watch_list: WatchList = WatchList {},
   pub readonly points: Int = 0,
   pub readonly first_tries: Int = 0,
+  earlier_lean_sets: Int = 0,
 }
   // Only a run changes the score, or what's on the list and how near it is to being cleared.
   claim every pub method except [run] {
@@ -34,6 +35,9 @@ pub Drill is Json
 pub fn Drill.new(seed: u32) -> Drill { Drill { seed, exercise: deal(seed, 1, :idle, 0, none) } }
 
 pub fn Drill.finished_in(self, stage: Stage) -> Int { @finished.get(stage) else 0 }
+
+// The rule in hand has one flag, which is added to the others as she leaves, so none counts twice.
+pub fn Drill.lean_sets(self) -> Int { @earlier_lean_sets + Int(@exercise.round.counts_as_lean) }
 
 pub fn Drill.is_course_complete(self) -> Bool {
   Stage.all.all(stage => stage is :cruise or @finished_in(stage) >= rounds_per_stage)
@@ -180,6 +184,7 @@ pub fn Drill.start_round(edit self, stage: Stage) {
   claim @watch_list.has_noted(left, old @round_number, old @watch_list)
 
   @watch_list.leave_rule(@exercise.round.rule, @round_number)
+  @earlier_lean_sets = @lean_sets()
   @stage = stage
   @round_number += 1
   returning = @watch_list.deal(@round_number)

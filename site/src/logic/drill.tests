@@ -177,12 +177,13 @@ test "a drill that the first version saved in the middle of a handover loses not
     + `,"misses":2,"passes":0,"scored_in":2,"dealt_in":2}]},"points":4,"first_tries":2}`
 
   rows = `"rows":{"numbers":[[{"switches":3},1],[{"switches":11},2],[{"switches":7},3],`
-    + `[{"switches":0},4],[{"switches":2},5],[{"switches":1},6]],"last_number":6}`
+    + `[{"switches":0},4],[{"switches":2},5],[{"switches":1},6]],"last_number":6},"counts_as_lean":false`
 
   expect json.encode(json.decode<Drill>(saved))
     == saved
       .replace(`"dealt_in":2`, `"dealt_in":2,"known_rules":[]`)
       .replace(`]},"returning"`, `],` + rows + `},"returning"`)
+      .replace(`"first_tries":2`, `"first_tries":2,"earlier_lean_sets":0`)
 }
 
 test "a save from before old rules were kept still avoids the rule that it was saved in" {

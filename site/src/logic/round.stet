@@ -13,7 +13,8 @@ pub data Question { condition: Condition, answer: Pair? = none }
 
 // `inherited` is someone else's test set, and is empty in a round that starts from nothing.
 // `covers_rule` is false only in a damaged save, which Exercise refuses. It's a field because the
-// claims that test a save can't recurse.
+// claims that test a save can't recurse. `counts_as_lean` says whether the rule is among her lean
+// sets, whatever she has added since.
 pub type Round {
   pub readonly rule: Rule,
   pub readonly count: ConditionCount,
@@ -21,6 +22,7 @@ pub type Round {
   pub readonly inherited: List<Case>,
   pub readonly questions: List<Question>,
   pub readonly rows: Rows,
+  pub readonly counts_as_lean: Bool = false,
 }
   claim @covers_rule == covers(@count, @rule)
   // Every condition that's asked about has a pair that the switches can be set to.
@@ -179,13 +181,18 @@ pub fn Round.submit(edit self, pair: Pair) -> Verdict {
     isolates(old @rule, pair, condition) or @is_open(condition) == (old self).is_open(condition)
   }
 
-  verdict = judge(@rule, pair)
-  :counts(condition) = verdict else return verdict
-  at = @questions.find(Question { condition }) else return verdict
+  if @answer_with(pair) { @note_if_lean() }
+  judge(@rule, pair)
+}
+
+// Returns whether the pair showed an open condition.
+fn Round.answer_with(edit self, pair: Pair) -> Bool {
+  :counts(condition) = judge(@rule, pair) else return false
+  at = @questions.find(Question { condition }) else return false
   @rows.add(pair.first)
   @rows.add(pair.second)
   @questions[at].answer = pair
-  verdict
+  true
 }
 
 pub fn Round.first_open(self) -> Condition? {
@@ -223,7 +230,9 @@ pub fn Round.offers_drop(self, case: Case) -> Bool { @is_finished() and not @inh
 
 // Takes one of her own cases out of a finished set, unless it's needed.
 pub fn Round.drop(edit self, case: Case) {
-  if @offers_drop(case) and @needing(case).is_empty() { @rows.remove(case) }
+  if not @offers_drop(case) or not @needing(case).is_empty() { return }
+  @rows.remove(case)
+  @note_if_lean()
 }
 
 // A lean set that keeps as many of her rows as any does. There's none until the round is finished.
@@ -233,6 +242,16 @@ pub fn Round.smallest_set(self) -> List<Case>? {
   var choices = List<List<Pair>>()
   for question in @questions { choices.push(valid_pairs(@rule, @count, question.condition)) }
   smallest_holding(@inherited, choices, @test_set())
+}
+
+// The fewest cases, if the round is finished and its set has more.
+pub fn Round.fewer_cases(self) -> Int? {
+  smallest = try @smallest_set()
+  if smallest.size < @rows.numbers.size { smallest.size } else { none }
+}
+
+fn Round.note_if_lean(edit self) {
+  if @is_finished() and @fewer_cases() is none { @counts_as_lean = true }
 }
 
 pub type Standing = open | answered(Pair) | inherited(Pair) | impossible
@@ -293,19 +312,32 @@ pub data SavedRound {
   inherited: List<Case>,
   answers: List<Pair>,
   rows: Rows? = none,
+  counts_as_lean: Bool = false,
 }
 
 pub Round is StandIn {
   fn stand_in(self) -> SavedRound {
     answers = @questions.filter_map(question => question.answer)
-    SavedRound { rule: @rule, count: @count, inherited: @inherited, answers, rows: @rows }
+    SavedRound {
+      rule: @rule,
+      count: @count,
+      inherited: @inherited,
+      answers,
+      rows: @rows,
+      counts_as_lean: @counts_as_lean,
+    }
   }
 
   fn from_stand_in(take saved: SavedRound) -> Round? {
     var round = Round.on_first(saved.count, saved.rule, saved.inherited)
-    for pair in saved.answers { _ = round.submit(pair) }
-    rows = saved.rows else return round
-    if round.can_have(rows.numbers.keys()) { Round { ..round, rows } } else { none }
+    for pair in saved.answers { _ = round.answer_with(pair) }
+    rows = saved.rows else {
+      round.note_if_lean()
+      return round
+    }
+
+    if not round.can_have(rows.numbers.keys()) { return none }
+    Round { ..round, rows, counts_as_lean: saved.counts_as_lean }
   }
 }
 

@@ -32,7 +32,7 @@ pub view Help() {
   action start_over() {
     skip if running
 
-    detail = "Your points and the nestings that fooled you will be forgotten."
+    detail = "Your points, your lean sets and the nestings that fooled you will be forgotten."
     if await dialog.confirm(
       "Start over?",
       detail: detail,

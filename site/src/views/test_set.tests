@@ -1,5 +1,5 @@
 import test_tabs { BrowserTab, css, open_tab }
-import ../page_helpers { open_on, open_saved, rows_of, run_pair }
+import ../page_helpers { finish_round, open_on, open_saved, rows_of, rule_on, run_pair }
 
 with test_tabs
 
@@ -46,11 +46,29 @@ const old_save = `{"seed":7,"exercise":{"system":"ignition","round":{"rule":"A a
 
 test "an older save keeps its progress, and its rows with their numbers" {
   tab = open_saved(old_save)
-  expect tab.is_visible("2 points")
+  expect tab.is_visible("2 points") and tab.is_visible("0 lean sets")
   expect rows_of(tab, ".test-set") == ["1TFFFBC", "2TTFTB", "3TFTTC"]
   run_pair(tab, "FFT", "TFT")
   expect rows_of(tab, ".test-set") == ["1TFFFBC", "2TTFTB", "3TFTTAC", "4FFTFA"]
-  expect tab.is_visible("3 points")
+  expect tab.is_visible("3 points") and tab.is_visible("1 lean set")
+}
+
+test "an older save's finished rule counts at once if it's lean, and its earlier ones don't" {
+  (answer, expected) = each(
+    (`{"first":{"switches":4},"second":{"switches":5}},`, "1 lean set"),
+    (`{"first":{"switches":6},"second":{"switches":7}},`, "0 lean sets"),
+  )
+
+  tab = open_saved(
+    old_save
+      .replace(`"answers":[`, `"answers":[` + answer)
+      .replace(`"round_number":1,"finished":[]`, `"round_number":2,"finished":[["idle",2]]`)
+  )
+
+  expect tab.is_visible(expected)
+  tab.click("Next rule")
+  tab.reload()
+  expect tab.is_visible(expected)
 }
 
 test "the fewest cases are named once the rule is finished, and also by the way on" {
@@ -109,12 +127,13 @@ test "she trims a set by adding a pair, and dropping the rows that it frees" {
   expect tab.count(css(".refusal")) == 0
   tab.click("Drop row 1")
   expect rows_of(tab, ".test-set") == ["2TTTT", "3TFFFBC", "4TTFTAB", "5TFTTC", "6FTFFA"]
-  expect tab.is_focused(css(".case-table"))
+  expect tab.is_focused(css(".case-table")) and tab.is_visible("0 lean sets")
   tab.click("Drop row 2")
   expect rows_of(tab, ".test-set") == ["3TFFFBC", "4TTFTAB", "5TFTTC", "6FTFFA"]
   expect tab.is_visible("The set is complete, with 4 cases. That's the fewest possible.")
   expect tab.count(css(".could-trim, .refusal")) == 0 and tab.count(css(".question.shown")) == 3
   expect tab.is_visible("3 points") and tab.is_visible("3 at the first try")
+  expect tab.is_visible("1 lean set")
 }
 
 test "a colleague's rows always stay, and count toward the fewest" {
@@ -129,7 +148,7 @@ test "a colleague's rows always stay, and count toward the fewest" {
   drop_rows(tab, [5, 6, 7, 8])
   expect rows_of(tab, ".test-set")
     == ["1FTFTFAC", "2TTFTTAB", "3FTTTTCD", "4FFFFF", "9TFFTFB", "10FTTFFD"]
-  expect tab.is_visible("2 points")
+  expect tab.is_visible("2 points") and tab.is_visible("1 lean set")
 }
 
 test "a condition that can't be shown needs no case" {
@@ -153,6 +172,7 @@ test "a dropped case comes back under a new number, and a miss adds nothing" {
   expect rows_of(tab, ".test-set") == ["1FTTFA", "2TTTTA", "3TFFFBC", "4TTFTAB", "5TFTTC", "7FTFFA"]
   tab.click("Climb")
   expect tab.is_visible("Rule 2 · Anti-ice") and not tab.is_visible("Leave it")
+  expect tab.is_visible("0 lean sets")
 }
 
 // A tab that still shows six rows, though another has taken these steps.
@@ -188,4 +208,49 @@ test "tabs share the trimming" {
   one.click("Drop row 1")
   another.click("Drop row 2")
   expect rows_of(one, ".test-set") == ["3TFFFBC", "4TTFTAB", "5TFTTC", "6FTFFA"]
+  expect one.is_visible("1 lean set") and another.is_visible("1 lean set")
+}
+
+// The ticket's second case, as far as a set that's lean without trimming.
+fn lean_at_once() -> BrowserTab {
+  tab = open_on("A and (B or C)")
+  for (first, second) in [("TFT", "TFF"), ("TFF", "TTF"), ("FFT", "TFT")] {
+    run_pair(tab, first, second)
+  }
+
+  tab
+}
+
+test "a set that's lean at once counts, and stays counted once whatever she adds or drops" {
+  tab = lean_at_once()
+  expect rows_of(tab, ".test-set") == ["1TFTTAC", "2TFFFBC", "3TTFTB", "4FFTFA"]
+  expect tab.is_visible("1 lean set")
+  run_pair(tab, "FTT", "TTT")
+  tab.reload()
+  expect rows_of(tab, ".test-set")[4..] == ["5FTTFA", "6TTTTA"]
+  expect tab.is_visible("The set is complete, with 6 cases. It can be done in 4.")
+  for number in [5, 6] {
+    expect tab.is_visible("1 lean set")
+    tab.click("Drop row {number}")
+  }
+
+  expect tab.is_visible("1 lean set") and rows_of(tab, ".test-set").size == 4
+}
+
+test "lean sets add up whatever her misses and hints, until she starts over" {
+  tab = open_on("A and B")
+  tab.click("Hint")
+  run_pair(tab, "FF", "TF")
+  finish_round(tab)
+  tab.click("Next rule")
+  expect tab.is_visible("1 lean set")
+  expect rule_on(tab).notation() == "(A and B) or C"
+  for (first, second) in [("FTF", "TTF"), ("TFF", "TTF"), ("TFF", "TFT")] {
+    run_pair(tab, first, second)
+  }
+
+  tab.click("Climb")
+  expect tab.is_visible("2 lean sets")
+  for label in ["How it works", "Start over", "Erase my progress"] { tab.click(label) }
+  expect tab.is_visible("0 lean sets")
 }
