@@ -52,6 +52,8 @@ pub fn start_from(case: Case) { play(it => it.exercise.start_from(case)) }
 
 pub fn drop_row(number: Int) { play(it => it.exercise.drop_row(number)) }
 
+pub fn ask_for_smallest() { play(it => it.exercise.ask_for_smallest()) }
+
 pub fn suspect(condition: Condition, is_suspected: Bool) {
   play(it => it.exercise.suspect(condition, is_suspected))
 }

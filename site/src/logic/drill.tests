@@ -177,7 +177,8 @@ test "a drill that the first version saved in the middle of a handover loses not
     + `,"misses":2,"passes":0,"scored_in":2,"dealt_in":2}]},"points":4,"first_tries":2}`
 
   rows = `"rows":{"numbers":[[{"switches":3},1],[{"switches":11},2],[{"switches":7},3],`
-    + `[{"switches":0},4],[{"switches":2},5],[{"switches":1},6]],"last_number":6},"counts_as_lean":false`
+    + `[{"switches":0},4],[{"switches":2},5],[{"switches":1},6]],"last_number":6},"counts_as_lean":false,`
+    + `"advice":"unasked"`
 
   expect json.encode(json.decode<Drill>(saved))
     == saved

@@ -161,6 +161,8 @@ pub fn Exercise.drop_row(edit self, number: Int) {
   if @round.rows.case_in(number) is some(case) { @round.drop(case) }
 }
 
+pub fn Exercise.ask_for_smallest(edit self) { @round.ask_for_smallest() }
+
 // Returns none if these cases have just been run, so that one miss isn't counted twice.
 pub fn Exercise.run(edit self) -> Run? {
   claim @bench == old @bench and @round.rule == old @round.rule and identical(@hinted, old @hinted)

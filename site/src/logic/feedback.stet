@@ -1,8 +1,9 @@
 // What the page says about a run, and about trimming.
-import ./cases { Condition, letter }
+import ./cases { Case, Condition, ConditionCount, initial, letter }
 import ./exercise { Exercise, Run }
 import ./masking { Meeting, causes, masks }
 import ./pairs { Pair }
+import ./round { Round }
 import ./rule { Rule }
 
 pub type Tone = passed | masked | invalid
@@ -77,9 +78,35 @@ pub fn refusal(exercise: Exercise) -> Text? {
   if needing.is_empty() { none } else { "Row {number} is needed for {listed(needing)}." }
 }
 
+// What would turn her set into a smallest one. Adding comes first, since a row can't go before the
+// pair that takes its place is there.
+pub fn steps_to_smallest(round: Round) -> List<Text> {
+  smallest = round.smallest_set() else return []
+  rows = round.rows.numbers
+  added = smallest.filter(case => not rows.has(case)).map(case => spelled(case, round.count))
+  dropped = rows.keys().filter(case => not smallest.has(case)).map(case => "{rows[case]}")
+
+  var steps = List<Text>()
+  if not added.is_empty() { steps.push("Add {joined(added)}.") }
+  if not dropped.is_empty() {
+    noun = if dropped.size == 1 { "row" } else { "rows" }
+    steps.push("Drop {noun} {joined(dropped)}.")
+  }
+
+  steps
+}
+
+// As in "TFT".
+fn spelled(case: Case, count: ConditionCount) -> Text {
+  cases.conditions(count).map(condition => initial(case.is_on(condition))).join("")
+}
+
 // As in "A, B and D".
 pub fn listed(conditions: [Condition]) -> Text {
-  var names = cases.conditions(cases.max_conditions).filter(it => conditions.has(it)).map(letter)
+  joined(cases.conditions(cases.max_conditions).filter(it => conditions.has(it)).map(letter))
+}
+
+fn joined(take names: List<Text>) -> Text {
   last = names.pop() else return ""
   if names.is_empty() { last } else { "{names.join(", ")} and {last}" }
 }

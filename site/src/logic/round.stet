@@ -11,6 +11,9 @@ import ./smallest { smallest_holding }
 // `answer` is the pair by which the trainee showed the condition, once she has.
 pub data Question { condition: Condition, answer: Pair? = none }
 
+// Once she asks for a smallest set, it's in view until her own set is lean.
+pub type Advice = unasked | in_view | put_away
+
 // `inherited` is someone else's test set, and is empty in a round that starts from nothing.
 // `covers_rule` is false only in a damaged save, which Exercise refuses. It's a field because the
 // claims that test a save can't recurse. `counts_as_lean` says whether the rule is among her lean
@@ -23,6 +26,7 @@ pub type Round {
   pub readonly questions: List<Question>,
   pub readonly rows: Rows,
   pub readonly counts_as_lean: Bool = false,
+  pub readonly advice: Advice = :unasked,
 }
   claim @covers_rule == covers(@count, @rule)
   // Every condition that's asked about has a pair that the switches can be set to.
@@ -251,7 +255,12 @@ pub fn Round.fewer_cases(self) -> Int? {
 }
 
 fn Round.note_if_lean(edit self) {
-  if @is_finished() and @fewer_cases() is none { @counts_as_lean = true }
+  if not @is_finished() or @fewer_cases() is not none { return }
+  if @advice is :unasked { @counts_as_lean = true } else { @advice = :put_away }
+}
+
+pub fn Round.ask_for_smallest(edit self) {
+  if @fewer_cases() is not none { @advice = :in_view }
 }
 
 pub type Standing = open | answered(Pair) | inherited(Pair) | impossible
@@ -313,6 +322,7 @@ pub data SavedRound {
   answers: List<Pair>,
   rows: Rows? = none,
   counts_as_lean: Bool = false,
+  advice: Advice = :unasked,
 }
 
 pub Round is StandIn {
@@ -325,6 +335,7 @@ pub Round is StandIn {
       answers,
       rows: @rows,
       counts_as_lean: @counts_as_lean,
+      advice: @advice,
     }
   }
 
@@ -337,7 +348,7 @@ pub Round is StandIn {
     }
 
     if not round.can_have(rows.numbers.keys()) { return none }
-    Round { ..round, rows, counts_as_lean: saved.counts_as_lean }
+    Round { ..round, rows, counts_as_lean: saved.counts_as_lean, advice: saved.advice }
   }
 }
 

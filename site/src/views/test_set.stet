@@ -2,7 +2,7 @@
 import icons { Icon }
 import widgets/dialog
 import ../logic/cases { all_cases }
-import ../logic/feedback { refusal }
+import ../logic/feedback { refusal, steps_to_smallest }
 import ../logic/rows { Rows }
 import ../session
 import ./case_table { CaseTable }
@@ -61,7 +61,10 @@ pub view TestSet() {
 }
 
 view Trimming() {
-  <div class="trimming" role="status">
+  live steps = if session.round.advice is :in_view { steps_to_smallest(session.round) } else { [] }
+
+  // It takes the focus when its button goes.
+  <div class="trimming" role="status" tabindex="-1">
     if refusal(session.exercise) is some(reason) { <p class="alert warning refusal">{reason}</p> }
     <p class="success">
       "The set is complete, with {session.round.rows.numbers.size} cases. "
@@ -71,6 +74,19 @@ view Trimming() {
         "That's the fewest possible."
       }
     </p>
+    if session.fewer_cases is none { return }
+    <p class="muted">"Run a valid pair to add its cases, and drop the rows that you don’t need."</p>
+    if @steps.is_empty() {
+      <button on.click={session.ask_for_smallest()}>"Show a smallest set"</button>
+      if not session.round.counts_as_lean {
+        <small class="muted">"If you look, this rule won’t count as a lean set."</small>
+      }
+    } else {
+      <div class="advice">
+        <b>"To reach a smallest set"</b>
+        for step in @steps { <p>{step}</p> }
+      </div>
+    }
   </div>
 }
 

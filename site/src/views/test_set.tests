@@ -254,3 +254,53 @@ test "lean sets add up whatever her misses and hints, until she starts over" {
   for label in ["How it works", "Start over", "Erase my progress"] { tab.click(label) }
   expect tab.is_visible("0 lean sets")
 }
+
+test "a smallest set keeps the most of her rows, follows her trimming, and costs the lean set" {
+  tab = open_on("(A and B) or (C and D)")
+  for (first, second) in [("FTFF", "TTFF"), ("TFFT", "TTFT"), ("TFFT", "TFTT"), ("FTTF", "FTTT")] {
+    expect not tab.is_visible("Show a smallest set")
+    run_pair(tab, first, second)
+  }
+
+  rows = rows_of(tab, ".test-set")
+  expect tab.is_visible("The set is complete, with 7 cases. It can be done in 5.")
+  tab.click("Show a smallest set")
+  expect tab.is_focused(css(".trimming"))
+  tab.reload()
+  expect tab.texts(css(".advice p")) == ["Add FTFT.", "Drop rows 1, 2 and 5."]
+  expect rows_of(tab, ".test-set") == rows and not tab.is_visible("Show a smallest set")
+  run_pair(tab, "FTFT", "TTFT")
+  expect tab.texts(css(".advice p")) == ["Drop rows 1, 2 and 5."]
+  drop_rows(tab, [1, 2])
+  expect open_tab("/").texts(css(".advice p")) == ["Drop row 5."]
+  tab.click("Drop row 5")
+  expect tab.is_visible("The set is complete, with 5 cases. That's the fewest possible.")
+  expect tab.count(css(".advice")) == 0 and not tab.is_visible("Show a smallest set")
+  expect tab.is_visible("4 points") and tab.is_visible("0 lean sets")
+
+  // It's offered again for a set that has grown, but the rule still can't count.
+  run_pair(tab, "TTFF", "FTFF")
+  tab.reload()
+  expect tab.count(css(".advice")) == 0 and tab.is_visible("Show a smallest set")
+  drop_rows(tab, [9, 10])
+  expect tab.is_visible("The set is complete, with 5 cases. That's the fewest possible.")
+  expect tab.is_visible("0 lean sets")
+}
+
+test "asking for a smallest set takes back no lean set" {
+  tab = lean_at_once()
+  expect not tab.is_visible("Show a smallest set")
+  run_pair(tab, "FTT", "TTT")
+  expect not tab.is_visible("If you look, this rule won’t count as a lean set.")
+  tab.click("Show a smallest set")
+  expect tab.texts(css(".advice p")) == ["Drop rows 5 and 6."] and tab.is_visible("1 lean set")
+}
+
+test "a tab that's out of date shows no advice for a set that another has made lean" {
+  tab = out_of_date_after(["Drop row 1", "Drop row 2"])
+  expect tab.is_visible("If you look, this rule won’t count as a lean set.")
+  tab.click("Show a smallest set")
+  expect tab.is_visible("1 lean set")
+  run_pair(tab, "FTT", "TTT")
+  expect tab.count(css(".advice")) == 0
+}
