@@ -1,5 +1,8 @@
+import json
 import random
 import ./cases { all_cases, conditions }
+import ./drill { Drill }
+import ./exercise { Exercise }
 import ./helpers { case_of, rule_of }
 import ./round { Round }
 import ./rule { Rule }
@@ -82,4 +85,158 @@ test "six conditions that are each written once take seven cases" {
 
 test "an unfinished round names no smallest set" {
   expect Round(rule_of("A and B"), [case_of("TT")]).smallest_set() is none
+}
+
+fn run_on(edit drill: Drill, pair: Pair) {
+  drill.exercise.start_from(pair.first)
+  for condition in pair.differences() { drill.exercise.flip(condition, :second) }
+  drill.run()
+}
+
+fn is_valid(rule: Rule, pair: Pair) -> Bool {
+  pair.differences().size == 1 and rule.outcome(pair.first) != rule.outcome(pair.second)
+}
+
+test "she can reach the smallest set from any answers, and it doesn't change on the way" (
+  seed: u32,
+  count: writer.RuleSize,
+  has_repeat: Bool,
+  is_handover: Bool,
+) {
+  set_time_limit(2m)
+  var rng = random.new(seed)
+  rule = write_rule(edit rng, Style { count, has_repeat }, none).rule
+  inherited = rng.sample(all_cases(count), if is_handover { rng.between(1, 8) } else { 0 })
+  var round = finished(rule, inherited, seed)
+  goal = round.smallest_set() else panic("it's finished")
+  for case in goal {
+    if round.test_set().has(case) { continue }
+    second = goal.first_where(it => is_valid(rule, Pair { first: case, second: it }))
+      else panic("it has no partner")
+    round.add(Pair { first: case, second })
+    expect round.smallest_set() is some(now) and now.all(it => goal.has(it))
+  }
+
+  for case in round.test_set().filter(it => not goal.has(it)) {
+    round.drop(case)
+    expect round.smallest_set() is some(now) and now.all(it => goal.has(it))
+  }
+
+  expect round.test_set().size == goal.size and round.fewer_cases() is none
+
+  // The page never deals a handover that has no gap.
+  expect round.counts_as_lean or round.questions.is_empty()
+}
+
+// The ticket's rules for a finished set, kept as plainly as possible.
+type Model {
+  round: Round,
+  fewest: Int,
+  rows: List<(Case, Int)>,
+  numbers_used: Int,
+  has_asked: Bool = false,
+  sees_advice: Bool = false,
+  is_counted: Bool = false,
+}
+
+// A run's `flips` are the conditions that differ. `drop` picks any number that has been used.
+type Trim =
+  | run(row: u8, flips: List<u8>)
+  | run_valid(choice: u8)
+  | run_again
+  | drop(choice: u8)
+  | ask
+
+type Trims = List<Trim> where it.size <= 30
+
+fn Model.run(edit self, pair: Pair) {
+  if not is_valid(@round.rule, pair) { return }
+  for case in [pair.first, pair.second] {
+    if @rows.any(row => row.0 == case) { continue }
+    @numbers_used += 1
+    @rows.push((case, @numbers_used))
+  }
+}
+
+fn Model.drop(edit self, number: Int) {
+  rest = @rows.filter(row => row.1 != number or @round.inherited.has(row.0))
+  if is_complete(rest.map(row => row.0), @round.rule) { @rows = rest }
+}
+
+fn Model.settle(edit self) {
+  if @rows.size > @fewest { return }
+  @sees_advice = false
+  if not @has_asked { @is_counted = true }
+}
+
+fn trim(edit drill: Drill, edit model: Model, step: Trim) {
+  (rule, count) = (copy model.round.rule, model.round.count)
+  table = all_cases(count)
+  var pair = copy drill.exercise.bench
+  match step {
+    :run(row, flips) => {
+      pair = Pair { first: table[row % table.size], second: table[row % table.size] }
+      for flip in flips.first_items(2) { pair.second = pair.second.flipped(flip % count) }
+    }
+    :run_valid(choice) => {
+      pairs = table
+        .flat_map(first => table.map(second => Pair { first, second }))
+        .filter(it => is_valid(rule, it))
+      pair = pairs[choice % pairs.size]
+    }
+    :run_again => {}
+    :drop(choice) => {
+      number = 1 + choice % model.numbers_used
+      drill.exercise.drop_row(number)
+      return model.drop(number)
+    }
+    :ask => {
+      drill.exercise.ask_for_smallest()
+      if model.rows.size > model.fewest { (model.has_asked, model.sees_advice) = (true, true) }
+      return
+    }
+  }
+
+  run_on(edit drill, pair)
+  model.run(pair)
+}
+
+test "any trimming agrees with a plain model, and changes nothing else in the drill" (
+  seed: u32,
+  has_repeat: Bool,
+  is_handover: Bool,
+  steps: Trims,
+) {
+  set_time_limit(2m)
+  var rng = random.new(seed), drill = Drill(seed)
+  rule = write_rule(edit rng, Style { count: 3, has_repeat }, none).rule
+  inherited = rng.sample(all_cases(3), if is_handover { 2 } else { 0 })
+  drill.exercise = Exercise(:oil, Round(rule, inherited))
+
+  // Her misses on the way put nestings on the list.
+  while drill.exercise.round.first_open() is some(condition) {
+    run_on(edit drill, Pair.flipping(all_cases(3)[rng.below(8)], condition))
+  }
+
+  before = copy drill
+  round = before.exercise.round
+  rows = round.rows.numbers.map((case, number) => (case, number))
+  var model = Model { round, fewest: lean_sets(round)[0].size, rows, numbers_used: rows.size }
+  model.settle()
+  for step in steps {
+    trim(edit drill, edit model, step)
+    model.settle()
+    drill = json.decode<Drill>(json.encode(drill))
+
+    now = drill.exercise.round
+    expect now.rows.numbers.map((case, number) => (case, number)) == model.rows
+    expect (now.fewer_cases() else model.rows.size) == model.fewest
+    expect (now.advice is :in_view) == model.sees_advice
+    expect drill.lean_sets() == Int(model.is_counted) and now.questions == round.questions
+    expect drill.points == before.points and drill.first_tries == before.first_tries
+    expect drill.watch_list == before.watch_list and drill.finished == before.finished
+  }
+
+  drill.go_on()
+  expect drill.lean_sets() == Int(model.is_counted)
 }
