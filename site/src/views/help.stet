@@ -54,6 +54,13 @@ pub view Help() {
       <p>
         "Each condition is worth one point, whichever valid pair you choose and however many tries or hints it takes. The trade calls this kind of coverage unique-cause MC/DC. The rules here are all made up."
       </p>
+      <h3>"Trimming a finished set"</h3>
+      <p>
+        "Each case costs time on the rig, so once a rule is finished you can trim its set, if you like. Run a valid pair to add its cases, and drop the rows that you no longer need. A row stays if it’s a colleague’s, or if a condition would lose its last pair."
+      </p>
+      <p>
+        "A set is lean when no complete set is smaller. Each rule whose set gets there counts as one lean set, unless you’ve asked to see a smallest set first. Trimming never changes your points."
+      </p>
       <details><summary>"Keys"</summary><shortcuts.Sheet commands={commands.available}/></details>
       <footer>
         <button class="ghost" on.click={start_over()}>"Start over"</button>

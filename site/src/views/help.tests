@@ -26,3 +26,9 @@ test "starting over asks first, and then forgets everything" {
   expect tab.is_visible("0 points") and tab.count(css(".trap")) == 0
   expect tab.is_visible("Tests that isolate a condition")
 }
+
+test "the help explains trimming" {
+  tab = open_on("A and B")
+  tab.click("How it works")
+  expect tab.is_visible("Trimming a finished set") and tab.has_text(css("dialog"), "A set is lean")
+}
