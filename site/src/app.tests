@@ -1,4 +1,6 @@
 import test_tabs { css, open_tab }
+import ./logic/helpers { rule_of }
+import ./logic/nesting { nestings_around }
 import ./page_helpers { finish_round, open_on, run_pair }
 
 with test_tabs
@@ -69,5 +71,60 @@ test "the largest rule and its test set fit a phone and a laptop" {
   finish_round(tab)
   for part in ["html", ".formula", ".case-table"] {
     expect not tab.overflows_horizontally(css(part))
+  }
+}
+
+// The first two are among the longest of 20,000 that the writer drafted. In the third, a miss has
+// five masks to explain, and the last has a repeat and a condition that can't be shown.
+test "with six conditions, the bench's buttons fit a laptop's window" {
+  set_time_limit(2m)
+  (rule, first, second) = each(
+    (
+      "not (not A and not B) or not (not (not C or D) and not (not E or not G))",
+      "TTTTTT",
+      "TTTTTF",
+    ),
+    ("not (not A or (not B and not C)) and not (D or not (not E and not G))", "FFFTTT", "FFFTTF"),
+    ("not A or (not B and (not C or (not D and (not E or G))))", "FTFTFF", "FTFTFT"),
+    ("not (not A and (B or not A)) or (not C and not (D or not E))", "TTTTT", "TTTTF"),
+  )
+
+  widest = nestings_around(rule_of("not (not (A and B) and not (C and D))"), 0)[1]
+  tab = open_on(rule, returning: widest)
+  tab.resize(1366, 768)
+  run_pair(tab, first, second)
+  tab.click("Hint")
+  expect tab.count(css(".report-masked")) == 1
+
+  // The page may have scrolled, so this goes by the top of the document.
+  (page, button) = (tab.bounding_box(css("html")), tab.bounding_box("Run both cases"))
+  expect button.y + button.height - page.y <= 768
+}
+
+test "on a phone, a “not” stays level with its bracket" {
+  tab = open_on("not (A or (not B and not (C or D))) and (E or not G)")
+  tab.resize(each(320, 360), 800)
+  word = tab.bounding_box(css(".formula > .part > .negated > .operator"))
+  bracket = tab.bounding_box(css(".formula > .part > .negated > .part > .bracket:first-child"))
+  expect word.x < bracket.x and (word.y - bracket.y).abs() < word.height / 2
+}
+
+test "a set that's being trimmed fits a phone and a laptop, with its buttons" {
+  set_time_limit(2m)
+  tab = open_on("(A and B) or (C and D) or (E and G)")
+  for (first, second) in [
+    ("FTFFFF", "TTFFFF"), ("TFTFTF", "TTTFTF"), ("FFFTFF", "FFTTFF"), ("FTTFFT", "FTTTFT"),
+    ("FFFFFT", "FFFFTT"), ("TFFTTF", "TFFTTT"),
+  ] {
+    run_pair(tab, first, second)
+  }
+
+  tab.click("Show a smallest set")
+  tab.click("Drop row 12")
+  for width in [320, 360, 1366] {
+    tab.resize(width, 768)
+    for part in ["html", ".bench", ".test-set", ".case-table"] {
+      expect not tab.overflows_horizontally(css(part))
+    }
   }
 }

@@ -5,16 +5,17 @@ import ./logic/cases { conditions, initial, letter }
 import ./logic/drill { Drill }
 import ./logic/exercise { Exercise }
 import ./logic/helpers { case_of, rule_of }
+import ./logic/nesting { Nesting }
 import ./logic/pairs { find_pair }
 import ./logic/round { Round }
 import ./logic/rule { Rule }
 
 // Opens the page on a rule of the test's choosing, as if it had been saved.
-pub fn open_on(text: Str, inherited: List<Text> = []) -> BrowserTab {
+pub fn open_on(text: Str, inherited: List<Text> = [], returning: Nesting? = none) -> BrowserTab {
   rule = rule_of(text)
   round = Round(rule, inherited.map(case => case_of(case)))
   var drill = Drill(7)
-  drill.exercise = Exercise(:ignition, round)
+  drill.exercise = Exercise(:ignition, round, returning: returning)
 
   open_saved(json.encode(drill))
 }

@@ -39,6 +39,12 @@ h3 { margin: 0; font-size: 1.15rem }
 
 .rig { display: grid; grid-template-columns: minmax(0, 1fr) 500px; align-items: end; gap: 0.5rem }
 
+/* On a laptop, the switches and the diagram shrink together, so that the buttons stay in view. */
+@media (min-width: 901px) and (max-height: 900px) {
+  .bench { --row-height: 40px; --heading-height: 18px; gap: 0.5rem; padding-block: 0.7rem }
+  .rig { grid-template-columns: minmax(0, 1fr) calc(500px * 40 / 48) }
+}
+
 @media (max-width: 900px) {
   .bench { padding: 1rem 0.6rem }
   .rig { grid-template-columns: minmax(0, 500px); justify-content: center }

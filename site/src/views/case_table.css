@@ -1,9 +1,11 @@
 .case-table { max-height: 30rem; margin-inline: 0; padding-inline: 0 }
 .case-table :global(tr) { --row-background: var(--card) }
 .case-table :global(th) { background: var(--card) }
-.case-table :global(:is(th, td)) { height: auto; min-width: 0; padding: 0.3rem 0.15rem; text-align: center; white-space: normal }
+.case-table :global(:is(th, td)) { height: auto; min-width: 0; padding: 0.3rem 0; text-align: center; white-space: normal }
+.case-table :global(:is(th, td):first-child) { text-align: start }
 .case-table :global(.letter) { margin-inline: 1px; background: color-mix(in srgb, var(--passed) 16%, transparent); color: var(--passed); font-size: 0.7rem }
-.case-number { display: inline-flex; align-items: center; gap: 0.25rem; color: var(--muted-foreground) }
+.case-number { display: inline-flex; align-items: center; color: var(--muted-foreground) }
+.case-number > span { min-width: 2ch; margin-inline-end: 0.1rem; text-align: end }
 
 .value {
   display: inline-grid;

@@ -27,7 +27,9 @@ pub view CaseTable(label: Str, rows: Rows, shows: List<List<Condition>>, actions
     view cell(line, field) {
       case = @cases.get(line.position) else return
       match field {
-        "number" => <span class="case-number">"{line.number}" actions(line.number, case)</span>
+        "number" => <span class="case-number">
+          <span>"{line.number}"</span> actions(line.number, case)
+        </span>
         "outcome" => <Value is_on={session.round.rule.outcome(case)} class="outcome"/>
         "shows" => {
           for condition in shows.get(line.position) else [] { <Letter condition={condition}/> }

@@ -15,13 +15,16 @@ pub view Letter(condition: Condition) {
 }
 
 pub view Formula() {
-  <p class="formula"><Part part={session.round.rule} place={[]}/></p>
+  <p class="formula" class.long={session.round.rule.inputs().size > 5}>
+    <Part part={session.round.rule} place={[]}/>
+  </p>
 }
 
 view Part(part: Rule, place: [Int]) {
   <span
     class="part"
     class.bracketed={part is :group(_, _) and not place.is_empty()}
+    class.negated={part is :negation(_)}
     class.masking={session.masks.any(mask => mask.other_place == place)}
   >
     match part {

@@ -2,7 +2,7 @@
 import ../logic/cases { conditions, letter }
 import ../session
 import ./formula { Formula }
-import ./traps { Pattern }
+import ./traps { Pattern, PatternKey }
 
 pub view RuleCard() {
   live system = session.exercise.system
@@ -23,6 +23,7 @@ pub view RuleCard() {
       if session.exercise.returning is some(nesting) {
         <p class="returning">
           <span class="eyebrow">"Built around your miss"</span><Pattern nesting={nesting}/>
+          <PatternKey/>
         </p>
       }
     </header>

@@ -17,6 +17,7 @@ pub view Traps() {
         "These take turns in new rules, until you get through each at the first try in {passes_to_clear} of them."
       }
     </p>
+    if not @traps.is_empty() { <PatternKey/> }
     if not @due.is_empty() { <TrapList traps={@due}/> }
     if not @cleared.is_empty() {
       <details><summary>"{@cleared.size} cleared"</summary><TrapList traps={@cleared}/></details>
@@ -46,6 +47,13 @@ pub view Pattern(nesting: Nesting) {
     <Side operand={nesting.masker} is_masker={true}/>
     if nesting.is_negated { ")" }
   </span>
+}
+
+pub view PatternKey() {
+  <small class="key">
+    <span><i></i>" the side you tested"</span>
+    <span class="masker"><i></i>" the side that masked it"</span>
+  </small>
 }
 
 view Side(operand: Operand, is_masker: Bool) {

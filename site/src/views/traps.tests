@@ -13,12 +13,15 @@ test "a nesting that fools her is listed, returns in two new rules, and is then 
   expect tab.name_of(css(".trap .pattern")) == nesting
   expect tab.texts(css(".trap .pattern")) == ["( or ) and not"]
   expect tab.texts(css(".trap .masker")) == ["not"]
+  expect tab.texts(css(".key > span")) == ["the side you tested", "the side that masked it"]
+  expect tab.texts(css(".key .masker")) == ["the side that masked it"]
 
   for passes in 0..2 {
     finish_round(tab)
     expect tab.texts(css(".trap small")) == ["1 miss · {passes} of 2 clean passes"]
     tab.click("Next rule")
     expect tab.name_of(css(".returning .pattern")) == nesting
+      and tab.is_visible(css(".returning .key"))
   }
 
   finish_round(tab)
