@@ -29,6 +29,7 @@ pub type Drill {
   claim every pub method except [run] {
     @points == old @points and @watch_list.has_progress_of(old @watch_list)
   }
+  claim every method except [go_on, start_round] { @earlier_lean_sets == old @earlier_lean_sets }
 
 pub Drill is Json
 
@@ -112,6 +113,10 @@ pub fn Drill.run(edit self) {
     at < old @watch_list.traps.size or is_fooled_by(before, now.nesting)
   }
 
+  // A run never lowers the count of lean sets, and one in a finished rule changes no score.
+  claim @lean_sets() >= (old self).lean_sets()
+  claim if before.round.is_finished() { identical(self, Drill { ..old self, exercise: @exercise }) }
+
   run = @exercise.run() else return
   if not run.was_open { return }
   match run.verdict {
@@ -156,6 +161,7 @@ pub fn Drill.next_stage(self) -> Stage {
 pub fn Drill.go_on(edit self) {
   // It never takes away a rule that she hasn't finished.
   claim (old @exercise.round).is_finished() or @exercise.round == old @exercise.round
+  claim @lean_sets() == (old self).lean_sets()
 
   @exercise.finish_review()
   if @exercise.round.is_open(@exercise.focus) { return }
@@ -182,6 +188,9 @@ pub fn Drill.start_round(edit self, stage: Stage) {
   }
 
   claim @watch_list.has_noted(left, old @round_number, old @watch_list)
+
+  // The rule that she leaves isn't counted again, and the new one isn't counted yet.
+  claim @lean_sets() == (old self).lean_sets() and not @exercise.round.counts_as_lean
 
   @watch_list.leave_rule(@exercise.round.rule, @round_number)
   @earlier_lean_sets = @lean_sets()

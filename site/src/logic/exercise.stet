@@ -50,6 +50,7 @@ pub type Exercise {
   claim every method {
     (old self).has_hidden_difference() or not @has_hidden_difference()
   }
+  claim every method { @round.counts_as_lean or not old @round.counts_as_lean }
 
 pub Exercise is Json
 

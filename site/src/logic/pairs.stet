@@ -40,6 +40,12 @@ pub fn Pair.is_in(self, test_set: [Case]) -> Bool { test_set.has(@first) and tes
 
 // The test set, followed by whichever of the two cases it hasn't got.
 pub fn Pair.added_to(self, take test_set: List<Case>) -> List<Case> {
+  claim every case: Case {
+    result.has(case) == ((old test_set).has(case) or case == @first or case == @second)
+  }
+
+  claim if (old test_set).all_distinct(case => case) { result.all_distinct(case => case) }
+
   for case in [@first, @second] {
     if not test_set.has(case) { test_set.push(case) }
   }
@@ -85,12 +91,50 @@ pub fn find_pair(rule: Rule, count: ConditionCount, condition: Condition) -> Pai
   find_pair_among(all_cases(count), rule, condition)
 }
 
-// Each pair in the truth table that shows the condition, with the case where it's false first.
+// Whether these are just the truth table's pairs for the condition, each one way round or the
+// other.
+pub spec fn are_pairs_for(
+  pairs: [Pair],
+  rule: Rule,
+  count: ConditionCount,
+  condition: Condition,
+) -> Bool {
+  (every pair in pairs { pair.fits(count) and isolates(rule, pair, condition) })
+    and every pair: Pair {
+      if pair.fits(count) and isolates(rule, pair, condition) {
+        pairs.has(pair) or pairs.has(Pair { first: pair.second, second: pair.first })
+      }
+    }
+}
+
 pub fn valid_pairs(rule: Rule, count: ConditionCount, condition: Condition) -> List<Pair> {
+  proved require condition < count
+
+  claim are_pairs_for(result, rule, count, condition)
+
   var found = List<Pair>()
-  for case in all_cases(count) {
+  table = all_cases(count)
+  for at, case in table {
+    invariant every pair in found { pair.fits(count) and isolates(rule, pair, condition) }
+    invariant every first in table[..at] {
+      if not first.is_on(condition) and isolates(rule, Pair.flipping(first, condition), condition) {
+        found.has(Pair.flipping(first, condition))
+      }
+    }
+
     pair = Pair.flipping(case, condition)
     if not case.is_on(condition) and judge(rule, pair) == :counts(condition) { found.push(pair) }
+  }
+
+  prove every pair: Pair {
+    if pair.fits(count) and isolates(rule, pair, condition) {
+      found.has(pair) or found.has(Pair { first: pair.second, second: pair.first })
+    }
+  } by {
+    has_one_partner(pair.first, condition)
+    has_one_partner(pair.second, condition)
+    prove table.get(pair.first.switches) == pair.first
+    prove table.get(pair.second.switches) == pair.second
   }
 
   found

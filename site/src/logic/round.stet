@@ -1,12 +1,12 @@
 // One rule, the conditions that are asked about it, and the credit for showing them.
 import ./cases { Case, Condition, ConditionCount, conditions }
 import ./pairs {
-  Pair, Verdict, differs_only_in, find_pair, find_pair_among, has_one_partner, isolates, judge,
-  valid_pairs,
+  Pair, Verdict, are_pairs_for, differs_only_in, find_pair, find_pair_among, has_one_partner,
+  isolates, judge, valid_pairs,
 }
 import ./rows { Rows }
 import ./rule { Rule, only_its_conditions_matter, times_written }
-import ./smallest { smallest_holding }
+import ./smallest { beats, holds, is_among, smallest_holding }
 
 // `answer` is the pair by which the trainee showed the condition, once she has.
 pub data Question { condition: Condition, answer: Pair? = none }
@@ -50,6 +50,11 @@ pub type Round {
   claim every question in @questions {
     question.answer is none or shows(@rows.numbers.keys(), @rule, question.condition)
   }
+  // Once a rule counts as lean it always does, and once she has asked for help it can't begin to.
+  claim every method {
+    if old @counts_as_lean or old @advice != :unasked { @counts_as_lean == old @counts_as_lean }
+  }
+  claim every method { old @advice == :unasked or @advice != :unasked }
 
 // Whether the first `count` conditions include all of the rule's, and stop at its last.
 spec fn covers(count: ConditionCount, rule: Rule) -> Bool {
@@ -98,8 +103,80 @@ spec fn shows(test_set: [Case], rule: Rule, condition: Condition) -> Bool {
   }
 }
 
+proof fn one_pair_shows(test_set: [Case], rule: Rule, pair: Pair, condition: Condition) {
+  require pair.is_in(test_set), isolates(rule, pair, condition)
+
+  claim shows(test_set, rule, condition)
+}
+
+proof fn more_cases_show_as_much(part: [Case], whole: [Case], rule: Rule) {
+  require every case in part { whole.has(case) }
+
+  claim every condition: Condition {
+    if shows(part, rule, condition) { shows(whole, rule, condition) }
+  }
+}
+
+// The ticket's rule: it holds a valid pair for every condition that has one.
+spec fn is_complete(test_set: [Case], rule: Rule) -> Bool {
+  every condition: Condition {
+    not can_be_shown(rule, condition) or shows(test_set, rule, condition)
+  }
+}
+
+// Whether a set could be handed in for this round.
+spec fn Round.accepts(self, test_set: [Case]) -> Bool {
+  is_complete(test_set, @rule) and every case in @inherited { test_set.has(case) }
+}
+
+// Whether no set that the switches could make would do with fewer than `size` cases.
+spec fn Round.takes_at_least(self, size: Int) -> Bool {
+  every rival: List<Case> {
+    if @accepts(rival) and every case in rival { case.fits(@count) } { size <= rival.size }
+  }
+}
+
+// Only an edited save can have a rule or a row that the switches don't match.
+spec fn Round.fits_bench(self) -> Bool {
+  @covers_rule and every case, _ in @rows.numbers { case.fits(@count) }
+}
+
+spec fn Round.is_lean(self) -> Bool {
+  (every question in @questions { question.answer is not none })
+    and @takes_at_least(@rows.numbers.size)
+}
+
+// No Round can be made that breaks this, so it holds whatever she adds or drops.
+pub proof fn finished_set_is_complete(round: Round) {
+  require round.covers_rule, round.is_finished()
+
+  claim round.accepts(round.rows.numbers.keys())
+
+  questions_are_enough(round, round.rows.numbers.keys())
+}
+
+proof fn questions_are_enough(round: Round, test_set: [Case]) {
+  require round.covers_rule
+
+  claim round.accepts(test_set)
+    == ((every case in round.inherited { test_set.has(case) })
+      and every question in round.questions { shows(test_set, round.rule, question.condition) })
+
+  if every case in round.inherited { test_set.has(case) } {
+    more_cases_show_as_much(round.inherited, test_set, round.rule)
+  }
+
+  prove every condition: Condition {
+    can_be_shown(round.rule, condition)
+      == (condition < round.count and has_pair(round.rule, round.count, condition))
+  } by {
+    truth_table_is_enough(round.rule, round.count, condition)
+  }
+}
+
 pub fn Round.new(take rule: Rule, take inherited: List<Case>) -> Round {
   claim result.rule == rule and result.inherited == inherited and result.covers_rule
+  claim not result.counts_as_lean
 
   // It asks about just those conditions that can be shown, and haven't been.
   claim every condition: Condition {
@@ -120,6 +197,7 @@ pub fn Round.new(take rule: Rule, take inherited: List<Case>) -> Round {
 // A round on the rule's first `count` conditions.
 fn Round.on_first(count: ConditionCount, take rule: Rule, take inherited: List<Case>) -> Round {
   claim result.count == count and result.rule == rule and result.inherited == inherited
+  claim not result.counts_as_lean
   claim every condition: Condition {
     result.is_open(condition)
       == (condition < count
@@ -185,6 +263,11 @@ pub fn Round.submit(edit self, pair: Pair) -> Verdict {
     isolates(old @rule, pair, condition) or @is_open(condition) == (old self).is_open(condition)
   }
 
+  // It counts as soon as her last answer makes a lean set.
+  claim if earns and @fits_bench() {
+    @counts_as_lean == (old @counts_as_lean or (@advice is :unasked and @is_lean()))
+  }
+
   if @answer_with(pair) { @note_if_lean() }
   judge(@rule, pair)
 }
@@ -193,8 +276,8 @@ pub fn Round.submit(edit self, pair: Pair) -> Verdict {
 fn Round.answer_with(edit self, pair: Pair) -> Bool {
   :counts(condition) = judge(@rule, pair) else return false
   at = @questions.find(Question { condition }) else return false
-  @rows.add(pair.first)
-  @rows.add(pair.second)
+  @add_rows(pair)
+  proof one_pair_shows(@rows.numbers.keys(), @rule, pair, condition)
   @questions[at].answer = pair
   true
 }
@@ -214,13 +297,44 @@ pub fn Round.test_set(self) -> List<Case> { @rows.numbers.keys() }
 
 // Once the round is finished, a valid pair adds whichever of its cases the set lacks.
 pub fn Round.add(edit self, pair: Pair) {
-  if not @is_finished() or judge(@rule, pair) is not :counts(_) { return }
+  claim identical(self, Round { ..old self, rows: @rows })
+  spec is_added = (old self).is_finished()
+    and any condition: Condition { isolates(old @rule, pair, condition) }
+  claim is_added or identical(self, old self)
+  claim every case: Case {
+    @rows.numbers.has(case)
+      == ((old @rows).numbers.has(case)
+        or (is_added and (case == pair.first or case == pair.second)))
+  }
+
+  if @is_finished() and judge(@rule, pair) is :counts(_) { @add_rows(pair) }
+}
+
+fn Round.add_rows(edit self, pair: Pair) {
+  claim identical(self, Round { ..old self, rows: @rows })
+  claim every case: Case {
+    @rows.numbers.has(case)
+      == ((old @rows).numbers.has(case) or case == pair.first or case == pair.second)
+  }
+
   @rows.add(pair.first)
   @rows.add(pair.second)
+  proof more_cases_show_as_much((old @rows).numbers.keys(), @rows.numbers.keys(), @rule)
+}
+
+spec fn Round.rows_without(self, case: Case) -> [Case] {
+  @rows.numbers.keys().filter(other => other != case)
 }
 
 // The conditions that would lose their last pair if this case left the set.
 pub fn Round.needing(self, case: Case) -> List<Condition> {
+  claim every condition: Condition {
+    result.has(condition)
+      == (condition < @count
+        and shows(@rows.numbers.keys(), @rule, condition)
+        and not shows(@rows_without(case), @rule, condition))
+  }
+
   test_set = @test_set()
   rest = test_set.filter(other => other != case)
   conditions(@count).filter(condition => {
@@ -234,32 +348,160 @@ pub fn Round.offers_drop(self, case: Case) -> Bool { @is_finished() and not @inh
 
 // Takes one of her own cases out of a finished set, unless it's needed.
 pub fn Round.drop(edit self, case: Case) {
+  claim @questions == old @questions
+
+  // The case goes just when the rest would do, and no other case ever does.
+  spec can_go = (old self).is_finished() and (old self).accepts((old self).rows_without(case))
+  claim every other: Case {
+    if @covers_rule {
+      @rows.numbers.has(other)
+        == ((old @rows).numbers.has(other) and not (other == case and can_go))
+    }
+  }
+
+  claim if @fits_bench() {
+    @counts_as_lean == (old @counts_as_lean or (can_go and @advice is :unasked and @is_lean()))
+  }
+
+  spec rest = @rows_without(case)
+  proof if @covers_rule { questions_are_enough(self, rest) }
   if not @offers_drop(case) or not @needing(case).is_empty() { return }
+  prove every question in @questions { shows(rest, @rule, question.condition) }
   @rows.remove(case)
+  proof more_cases_show_as_much(rest, @rows.numbers.keys(), @rule)
   @note_if_lean()
+}
+
+spec fn Round.rows_among(self, test_set: [Case]) -> Int {
+  test_set.count(case => @rows.numbers.has(case))
 }
 
 // A lean set that keeps as many of her rows as any does. There's none until the round is finished.
 pub fn Round.smallest_set(self) -> List<Case>? {
+  claim (result is none) == not @is_finished()
+  claim if @covers_rule and result is some(smallest) {
+    @accepts(smallest) and smallest.all_distinct(case => case) and @takes_at_least(smallest.size)
+  }
+
+  claim if result is some(smallest) {
+    smallest.size <= @rows.numbers.size and every rival: List<Case> {
+      if @accepts(rival)
+          and rival.size == smallest.size
+          and every case in rival { case.fits(@count) } {
+        @rows_among(rival) <= @rows_among(smallest)
+      }
+    }
+  }
+
+  // Each case that she lacks is one of a valid pair, so she can add it.
+  claim if result is some(smallest) {
+    every case in smallest { @rows.numbers.has(case) or @has_partner(case) }
+  }
+
   if not @is_finished() { return none }
 
+  (choices, present) = (@choices(), @test_set())
+  smallest = smallest_holding(@inherited, choices, present)
+  proof if @covers_rule { finished_set_is_complete(self) }
+  prove every rival: List<Case> {
+    rival.count(case => not present.has(case)) == rival.size - @rows_among(rival)
+  }
+
+  prove every rival: List<Case> {
+    if @accepts(rival) and every case in rival { case.fits(@count) } {
+      not beats(rival, smallest, present)
+    }
+  }
+
+  smallest
+}
+
+// The valid pairs for each question. A set that has one of each is complete.
+fn Round.choices(self) -> List<List<Pair>> {
+  claim every set: List<Case> {
+    if @covers_rule and holds(set, @inherited, result) { @accepts(set) }
+  }
+
+  claim every set: List<Case> {
+    if @accepts(set) and every case in set { case.fits(@count) } { holds(set, @inherited, result) }
+  }
+
+  claim every case: Case {
+    if is_among(case, result) { @has_partner(case) }
+  }
+
   var choices = List<List<Pair>>()
-  for question in @questions { choices.push(valid_pairs(@rule, @count, question.condition)) }
-  smallest_holding(@inherited, choices, @test_set())
+  for at, question in @questions {
+    invariant choices.size == at and every done in 0..at {
+      are_pairs_for(choices[done], @rule, @count, @questions[done].condition)
+    }
+
+    choices.push(valid_pairs(@rule, @count, question.condition))
+  }
+
+  prove every set: List<Case> {
+    if @covers_rule and holds(set, @inherited, choices) { @accepts(set) }
+  } by {
+    prove every at, question in @questions { shows(set, @rule, question.condition) } by {
+      if choices[at].first_where(pair => pair.is_in(set)) is some(pair) {
+        one_pair_shows(set, @rule, pair, question.condition)
+      }
+    }
+
+    questions_are_enough(self, set)
+  }
+
+  prove every set: List<Case> {
+    if @accepts(set) and every case in set { case.fits(@count) } { holds(set, @inherited, choices) }
+  } by {
+    prove every at, pairs in choices {
+      any pair in pairs { pair.is_in(set) }
+    } by {
+      prove shows(set, @rule, @questions[at].condition)
+    }
+  }
+
+  choices
+}
+
+spec fn Round.has_partner(self, case: Case) -> Bool {
+  any pair: Pair {
+    pair.fits(@count)
+      and (case == pair.first or case == pair.second)
+      and any condition: Condition { isolates(@rule, pair, condition) }
+  }
 }
 
 // The fewest cases, if the round is finished and its set has more.
 pub fn Round.fewer_cases(self) -> Int? {
+  claim if @fits_bench() { (result is none) == (not @is_finished() or @is_lean()) }
+  claim if @covers_rule and result is some(fewest) {
+    @takes_at_least(fewest)
+      and any smallest: List<Case> { @accepts(smallest) and smallest.size == fewest }
+  }
+
   smallest = try @smallest_set()
+  prove if @fits_bench() {
+    every case in smallest { case.fits(@count) }
+  }
+
   if smallest.size < @rows.numbers.size { smallest.size } else { none }
 }
 
 fn Round.note_if_lean(edit self) {
+  claim identical(self, Round { ..old self, counts_as_lean: @counts_as_lean, advice: @advice })
+  claim (@advice is :unasked) == (old @advice is :unasked)
+  claim if @fits_bench() {
+    @counts_as_lean == (old @counts_as_lean or (@advice is :unasked and @is_lean()))
+  }
+
   if not @is_finished() or @fewer_cases() is not none { return }
   if @advice is :unasked { @counts_as_lean = true } else { @advice = :put_away }
 }
 
 pub fn Round.ask_for_smallest(edit self) {
+  claim identical(self, Round { ..old self, advice: @advice })
+
   if @fewer_cases() is not none { @advice = :in_view }
 }
 
