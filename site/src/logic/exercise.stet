@@ -183,6 +183,15 @@ pub fn Exercise.run(edit self) -> Run? {
     if result is not none and misses(@round.rule, @bench, condition) { @stumbled.has(condition) }
   }
 
+  // In a finished rule, a valid pair ends up in the set, and any other run leaves the set alone.
+  claim if (old @round).is_finished() {
+    if judge(@round.rule, @bench) is :counts(_) {
+      @round.rows.numbers.has(@bench.first) and @round.rows.numbers.has(@bench.second)
+    } else {
+      identical(@round, old @round)
+    }
+  }
+
   // She may have dropped one of these cases since she last ran them.
   @round.add(@bench)
   @last_drop = none
@@ -190,6 +199,9 @@ pub fn Exercise.run(edit self) -> Run? {
 
   differences = @bench.differences()
   tried = if differences is [only] { only } else { @focus }
+
+  // Without this step, the proof about `was_open` needs a long search.
+  prove every condition: Condition { not differs_only_in(@bench, condition) or tried == condition }
   was_open = @round.is_open(tried)
   if was_open { @focus = tried }
   verdict = @round.submit(@bench)

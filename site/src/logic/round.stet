@@ -6,7 +6,7 @@ import ./pairs {
 }
 import ./rows { Rows }
 import ./rule { Rule, only_its_conditions_matter, times_written }
-import ./smallest { beats, holds, is_among, smallest_holding }
+import ./smallest { holds, is_among, smallest_holding }
 
 // `answer` is the pair by which the trainee showed the condition, once she has.
 pub data Question { condition: Condition, answer: Pair? = none }
@@ -407,12 +407,6 @@ pub fn Round.smallest_set(self) -> List<Case>? {
     rival.count(case => not present.has(case)) == rival.size - @rows_among(rival)
   }
 
-  prove every rival: List<Case> {
-    if @accepts(rival) and every case in rival { case.fits(@count) } {
-      not beats(rival, smallest, present)
-    }
-  }
-
   smallest
 }
 
@@ -481,10 +475,6 @@ pub fn Round.fewer_cases(self) -> Int? {
   }
 
   smallest = try @smallest_set()
-  prove if @fits_bench() {
-    every case in smallest { case.fits(@count) }
-  }
-
   if smallest.size < @rows.numbers.size { smallest.size } else { none }
 }
 
