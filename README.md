@@ -78,7 +78,7 @@ old text then stays in the browser under "drill.unread", but the page can't brin
 A hand-edited save that can be read is taken on trust, apart from the checks listed below. It can
 show a negative score, list a nesting twice, or have a rule number too large to go on from. If its
 cases differ in a switch that the rule hasn't got, valid pairs are refused until you pick another
-condition or a row.
+condition or a row. If its rows set such a switch, the fewest that's named may be wrong.
 
 ## The rules that it keeps
 
@@ -101,22 +101,30 @@ and none says what the page draws. What's in the last column is only tested.
 | A new rule is never the one just before, or one that's noted for its nesting. Leaving a rule notes it for each nesting that had a miss or a pass there. A miss's rule replaces the earlier ones, and a pass's is added. | `Drill.start_round`, `WatchList.leave_rule`, `write_new_rule`, `Drill.run` | That a rule grows only when its size is used up, which the writer takes to be so after 200 drafts that she knows. That rules which read the same are equal, that the notes outlast reloads and other moves, and that other nestings' rules are avoided. |
 | For a condition that's written once, any pair that follows the hint counts. | `needs` | That a hint can be followed, its wording, and hints for a repeated condition. |
 | A row of the truth table lists just the conditions that it can show. | `Round.could_show` | That the table has every row. |
-| A row of a test set is marked with a condition just when that isn't open, and the set holds the row's valid partner for it. The set is the colleague's cases and those of her answers. | `Round.shown_by`, `Round.test_set` | That nothing is marked before a review is checked. |
+| A row of a test set is marked with a condition just when that isn't open, and the set holds the row's valid partner for it. | `Round.shown_by` | That nothing is marked before a review is checked. |
+| The pair that earns a point joins the set. After that pair has finished the rule, any valid pair does. No other case is added. A row keeps its number, and a new row gets a higher one than any before. | `Round.submit`, `Round.add`, `Exercise.run`, `Rows` | That case 1 goes first, and that rows are listed in order and outlast a reload. An older save's numbers. |
+| A finished set is complete, and has the colleague's rows, whatever she adds or drops. A case is dropped just when the rule is finished and the rest would do. The conditions that need a case are just those that would lose their last pair. | `Round`, `finished_set_is_complete`, `Round.drop`, `Round.needing` | Finding a row's case from its number, and wording the refusal. |
+| The number that's named is the true fewest: a complete set with the colleague's rows has that many cases, and none that the switches could make has fewer. A finished set is called the fewest possible just when it's lean. | `Round.fewer_cases`, `Round.smallest_set` | That the search stops, and how soon. |
+| The smallest set is lean, and no lean set keeps more of her rows. Each case that she lacks is in a valid pair, so she can add it. Asking for it leaves her set alone. | `Round.smallest_set`, `Round.ask_for_smallest` | Turning it into rows to drop and cases to add, that following those gets her there, and when it's in view. |
+| A rule begins to count as lean just when her last answer or a drop leaves a lean set, and she hasn't asked for a smallest one. No move takes that back, and going on to a new rule leaves the count as it was. | `Round`, `Round.submit`, `Round.drop`, `Exercise`, `Drill.run`, `Drill.start_round` | That the count outlasts a reload, and that an older save's rule in hand counts. |
+| A run in a finished rule changes no points, first tries, stage progress or nestings. Dropping a row and asking for a smallest set can't reach those. | `Drill.run` | That the page's buttons call just those. |
 
 These are **checked at run time**.
 
 - As a save is read, its answers are played again. It's refused if its count of conditions doesn't
-  fit its rule, or its bench is turned to a condition that isn't asked about. A saved verdict is
-  shown only if the rule still gives it. The rest is taken on trust, such as the score, the list and
-  the switches.
+  fit its rule, or its bench is turned to a condition that isn't asked about. It's also refused if
+  its set lacks a colleague's row or a pair for a shown condition, or could use a row number twice. A
+  saved verdict is shown only if the rule still gives it. The rest is taken on trust, such as the
+  score, the lean sets, the list and the switches.
 - A new exercise has at least one question.
 
 The page itself is **only tested**. Page tests read back the verdicts, what turns red, the diagram,
 the tables and the score. They play the whole course, and try reloads, two tabs, a tab that's out of
-date, full or edited storage, and a phone's width. They also check when a jump asks first, and the
-message about a lost save. Below the page, generated sittings are compared with a plain model of the
-score, the list and the rules that she knows, and masks with a plain search of the rule and with its
-truth table.
+date, full, edited or older storage, a phone's width and a laptop's height. They also check when a
+jump asks first, the message about a lost save, and each step of trimming. Below the page, generated
+sittings are compared with a plain model of the score, the list and the rules that she knows, and
+masks with a plain search of the rule and with its truth table. Trimming is compared with a plain
+model too, and the smallest set with a search of every set, for up to four conditions.
 
 ## The code
 
@@ -126,4 +134,5 @@ value, and site/src/views draws it.
 The page uses Stet's look, icons, dialogs, shortcuts and extra/data_table. It leaves out tabs for the
 stages, since their arrow keys select as they move, and selecting a stage deals a new rule. It
 leaves out toasts for the verdicts, since a verdict has to stay beside the diagram that it explains,
-and for the message about a lost save, since a move can't take a toast away.
+and for the message about a lost save, since a move can't take a toast away. The same goes for a
+refused drop, which stays under the set until her next run or drop.
