@@ -192,10 +192,12 @@ pub fn Exercise.run(edit self) -> Run? {
     }
   }
 
+  is_rerun = @current_run() is not none
+
   // She may have dropped one of these cases since she last ran them.
   @round.add(@bench)
   @last_drop = none
-  if @current_run() is not none { return none }
+  if is_rerun { return none }
 
   differences = @bench.differences()
   tried = if differences is [only] { only } else { @focus }
