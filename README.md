@@ -57,6 +57,13 @@ your points, your first tries or your nestings.
 - **Each row of your own can be dropped,** unless a condition would lose its last pair. The row then
   stays, and the page names each such condition, until your next run or drop. "Shows" follows the
   set as it stands, and every condition stays shown.
+- **"Use only this pair for A"** drops the other rows that are marked A, with one press, and likewise
+  for every condition. It's offered by the verdict while the switches are as you last ran them, that
+  pair is valid for A, both of its cases are in the set, and another row is marked A. The page names
+  the rows that went, until your next run or drop. It isn't help, so it doesn't cost the lean set.
+- **That button drops no row that "Drop row" wouldn't.** It tries the marked rows from the top, and
+  leaves any that's a colleague's, or that another condition needs by then. If none can go, the
+  button is still offered, and a press says that none went.
 - **"Show a smallest set"** is offered while the set isn't lean. It picks a lean set that keeps as
   many of your rows as any does, and says what to add and to drop. It changes nothing, and stays in
   view and up to date until your set is lean. If you then add rows, it's offered again.
@@ -70,7 +77,8 @@ your points, your first tries or your nestings.
 
 The ⓘ button lists the keys and lets you start over. Progress is kept in the browser. Tabs share one
 drill. If a tab is still showing a rule that another has left, a move there only brings it up to
-date.
+date. So does "Use only this pair", if the pair that the tab shows is no longer on offer. It's still
+the same pair if its cases have changed places.
 
 A save that can't be read gives way to a new drill, and the page says so until your first move. The
 old text then stays in the browser under "drill.unread", but the page can't bring it back.
