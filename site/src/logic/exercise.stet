@@ -22,7 +22,8 @@ pub fn Run.masks(self, rule: Rule) -> List<Meeting> {
 
 // `returning` is the nesting that the rule was built around. `stumbled` has the conditions that can
 // no longer be shown at the first try, and `suspects` has those that were ticked in a review.
-// `last_drop` is the row that she last tried to drop, until her next run.
+// Until her next run or drop, `last_drop` is the row that she tried to drop, or `swapped_out` has
+// the rows that went when she chose to use only one pair.
 pub type Exercise {
   pub readonly system: System,
   pub readonly round: Round,
@@ -35,6 +36,7 @@ pub type Exercise {
   pub readonly stumbled: Set<Condition> = Set(),
   pub readonly hinted: Set<Condition> = Set(),
   pub readonly last_drop: Int? = none,
+  pub readonly swapped_out: List<Int>? = none,
 }
   // These four are tested as a save is read, and one that breaks them gives way to a new drill.
   claim @round.covers_rule
@@ -159,7 +161,22 @@ pub fn Exercise.take_hint(edit self) {
 // dropped and added again.
 pub fn Exercise.drop_row(edit self, number: Int) {
   @last_drop = number
+  @swapped_out = none
   if @round.rows.case_in(number) is some(case) { @round.drop(case) }
+}
+
+// The condition for which she may use only the pair on the bench.
+pub fn Exercise.swap_on_offer(self) -> Condition? {
+  run = try @current_run()
+  :counts(condition) = run.verdict else return none
+  if @round.rivals_of(@bench).is_empty() { none } else { condition }
+}
+
+// It's told the pair that she saw, so a tab that's out of date can't swap in another.
+pub fn Exercise.use_only(edit self, pair: Pair) {
+  if @swap_on_offer() is none or not @bench.is_in([pair.first, pair.second]) { return }
+  @last_drop = none
+  @swapped_out = @round.use_only(@bench)
 }
 
 pub fn Exercise.ask_for_smallest(edit self) { @round.ask_for_smallest() }
@@ -197,6 +214,7 @@ pub fn Exercise.run(edit self) -> Run? {
   // She may have dropped one of these cases since she last ran them.
   @round.add(@bench)
   @last_drop = none
+  @swapped_out = none
   if is_rerun { return none }
 
   differences = @bench.differences()

@@ -36,6 +36,8 @@ pub fn Pair.differences(self) -> List<Condition> {
 
 pub fn Pair.fits(self, count: ConditionCount) -> Bool { @first.fits(count) and @second.fits(count) }
 
+pub fn Pair.has(self, case: Case) -> Bool { case == @first or case == @second }
+
 pub fn Pair.is_in(self, test_set: [Case]) -> Bool { test_set.has(@first) and test_set.has(@second) }
 
 // The test set, followed by whichever of the two cases it hasn't got.

@@ -372,6 +372,29 @@ pub fn Round.drop(edit self, case: Case) {
   @note_if_lean()
 }
 
+// The other cases that are marked with the pair's condition. There are none unless the round is
+// finished, and the pair is valid and in the set.
+pub fn Round.rivals_of(self, pair: Pair) -> List<Case> {
+  :counts(condition) = judge(@rule, pair) else return []
+  test_set = @test_set()
+  if not @is_finished() or not pair.is_in(test_set) { return [] }
+  test_set.filter(case => not pair.has(case) and @shown_by(case).has(condition))
+}
+
+// Drops each of the pair's rivals that can go, and returns the numbers of the rows that went.
+pub fn Round.use_only(edit self, pair: Pair) -> List<Int> {
+  // They're listed first, since a row loses its mark when its partner goes.
+  rivals = @rivals_of(pair)
+  var dropped = List<Int>()
+  for case in rivals {
+    number = @rows.numbers[case]
+    @drop(case)
+    if not @rows.numbers.has(case) { dropped.push(number) }
+  }
+
+  dropped
+}
+
 spec fn Round.rows_among(self, test_set: [Case]) -> Int {
   test_set.count(case => @rows.numbers.has(case))
 }

@@ -33,3 +33,42 @@ test "a round covers each of its rule's conditions" {
   expect Round(rule_of("not A"), []).count == 1
   expect Round(rule_of("(A or G) and B and C and D and E and A"), []).count == 6
 }
+
+// Each of these is a valid pair, so it's answered or else added.
+fn round_after(rule: Str, inherited: List<Text>, pairs: [(Str, Str)]) -> Round {
+  var round = Round(rule_of(rule), inherited.map(text => case_of(text)))
+  for (first, second) in pairs {
+    round.add(pair_of(first, second))
+    expect round.submit(pair_of(first, second)) is :counts(_)
+  }
+
+  round
+}
+
+// Row 2, TTF, is in B's only pair as well as in A's old one.
+test "using only one pair leaves a row that another condition needs" {
+  pairs = [("FTF", "TTF"), ("TFF", "TTF"), ("TFF", "TFT"), ("FTT", "TTT")]
+  var round = round_after("A and (B or C)", [], pairs)
+  expect round.use_only(pair_of("FTT", "TTT")) == [1]
+  expect round.rows.numbers.values() == [2, 3, 4, 5, 6]
+}
+
+// Rows 1 and 2 are the colleague's pair for A. Her own old pair is rows 5 and 6, and C needs 5.
+test "using only one pair leaves a colleague's rows" {
+  pairs = [("TFF", "TTF"), ("TFF", "TFT"), ("FFT", "TFT"), ("FTF", "TTF")]
+  var round = round_after("A and (B or C)", ["FTT", "TTT"], pairs)
+  expect round.use_only(pair_of("FTF", "TTF")) == [6]
+  expect round.rows.numbers.values() == [1, 2, 3, 4, 5, 7]
+}
+
+// Rows 1, 2, 7 and 8 are marked A. One of B's two pairs has row 2, and the other has row 8.
+test "of two marked rows that can't both go, the upper one does" {
+  pairs = [
+    ("FTFF", "TTFF"), ("TFFF", "TTFF"), ("FFFT", "FFTT"), ("FFTF", "FFTT"), ("FTFT", "TTFT"),
+    ("TFFT", "TTFT"), ("FTTF", "TTTF"),
+  ]
+
+  var round = round_after("(A and B) or (C and D)", [], pairs)
+  expect round.use_only(pair_of("FTTF", "TTTF")) == [1, 2, 7]
+  expect round.rows.numbers.values() == [3, 4, 5, 6, 8, 9, 10, 11]
+}

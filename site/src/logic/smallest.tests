@@ -1,6 +1,6 @@
 import json
 import random
-import ./cases { all_cases, conditions }
+import ./cases { Condition, all_cases, conditions }
 import ./drill { Drill }
 import ./exercise { Exercise }
 import ./helpers { case_of, rule_of }
@@ -137,6 +137,8 @@ type Model {
   has_asked: Bool = false,
   sees_advice: Bool = false,
   is_counted: Bool = false,
+  last_run: Pair,
+  swapped_out: List<Int>? = none,
 }
 
 // A run's `flips` are the conditions that differ. `drop` picks any number that has been used.
@@ -146,10 +148,12 @@ type Trim =
   | run_again
   | drop(choice: u8)
   | ask
+  | use_only
 
 type Trims = List<Trim> where it.size <= 30
 
 fn Model.run(edit self, pair: Pair) {
+  (@last_run, @swapped_out) = (pair, none)
   if not is_valid(@round.rule, pair) { return }
   for case in [pair.first, pair.second] {
     if @rows.any(row => row.0 == case) { continue }
@@ -159,8 +163,33 @@ fn Model.run(edit self, pair: Pair) {
 }
 
 fn Model.drop(edit self, number: Int) {
+  @swapped_out = none
   rest = @rows.filter(row => row.1 != number or @round.inherited.has(row.0))
   if is_complete(rest.map(row => row.0), @round.rule) { @rows = rest }
+}
+
+// The condition that the button is offered for, and the other rows that are marked with it.
+fn Model.offer(self) -> (Condition, List<Int>)? {
+  (first, second) = (@last_run.first, @last_run.second)
+  cases = @rows.map(row => row.0)
+  if not is_valid(@round.rule, @last_run) or not cases.has(first) or not cases.has(second) {
+    return none
+  }
+
+  condition = @last_run.differences()[0]
+  others = @rows.filter(((case, _)) => {
+    pair = Pair.flipping(case, condition)
+    case != first and case != second and cases.has(pair.second) and is_valid(@round.rule, pair)
+  })
+
+  if others.is_empty() { none } else { (condition, others.map(row => row.1)) }
+}
+
+fn Model.use_only(edit self) {
+  (_, others) = @offer() else return
+  before = @rows.map(row => row.1)
+  for number in others { @drop(number) }
+  @swapped_out = before.filter(number => not @rows.any(row => row.1 == number))
 }
 
 fn Model.settle(edit self) {
@@ -195,6 +224,10 @@ fn trim(edit drill: Drill, edit model: Model, step: Trim) {
       if model.rows.size > model.fewest { (model.has_asked, model.sees_advice) = (true, true) }
       return
     }
+    :use_only => {
+      drill.exercise.use_only(pair)
+      return model.use_only()
+    }
   }
 
   run_on(edit drill, pair)
@@ -221,7 +254,8 @@ test "any trimming agrees with a plain model, and changes nothing else in the dr
   before = copy drill
   round = before.exercise.round
   rows = round.rows.numbers.map((case, number) => (case, number))
-  var model = Model { round, fewest: lean_sets(round)[0].size, rows, numbers_used: rows.size }
+  (fewest, last_run) = (lean_sets(round)[0].size, before.exercise.bench)
+  var model = Model { round, fewest, rows, numbers_used: rows.size, last_run }
   model.settle()
   for step in steps {
     trim(edit drill, edit model, step)
@@ -232,6 +266,8 @@ test "any trimming agrees with a plain model, and changes nothing else in the dr
     expect now.rows.numbers.map((case, number) => (case, number)) == model.rows
     expect (now.fewer_cases() else model.rows.size) == model.fewest
     expect (now.advice is :in_view) == model.sees_advice
+    expect drill.exercise.swap_on_offer() == model.offer()?.0
+    expect drill.exercise.swapped_out == model.swapped_out
     expect drill.lean_sets() == Int(model.is_counted) and now.questions == round.questions
     expect drill.points == before.points and drill.first_tries == before.first_tries
     expect drill.watch_list == before.watch_list and drill.finished == before.finished
