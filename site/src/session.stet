@@ -5,6 +5,7 @@ import ./logic/colleague { colleague_in }
 import ./logic/drill { Drill }
 import ./logic/exercise { Switched }
 import ./logic/masking { causes }
+import ./logic/pairs { Pair }
 import ./logic/stages { Stage }
 
 var first_seed = new_seed()
@@ -51,6 +52,8 @@ pub fn turn_to(condition: Condition) { play(it => it.exercise.turn_to(condition)
 pub fn start_from(case: Case) { play(it => it.exercise.start_from(case)) }
 
 pub fn drop_row(number: Int) { play(it => it.exercise.drop_row(number)) }
+
+pub fn use_only(pair: Pair) { play(it => it.exercise.use_only(pair)) }
 
 pub fn ask_for_smallest() { play(it => it.exercise.ask_for_smallest()) }
 

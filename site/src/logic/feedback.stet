@@ -78,22 +78,32 @@ pub fn refusal(exercise: Exercise) -> Text? {
   if needing.is_empty() { none } else { "Row {number} is needed for {listed(needing)}." }
 }
 
+// Which rows went when she chose to use only one pair.
+pub fn swap_report(exercise: Exercise) -> Text? {
+  dropped = try exercise.swapped_out
+  if not dropped.is_empty() { return "Dropped {named_rows(dropped)}." }
+  whose = if exercise.round.inherited.is_empty() { "" } else { "a colleague’s, or " }
+  "No rows were dropped, since each is {whose}needed for another condition."
+}
+
 // What would turn her set into a smallest one. Adding comes first, since a row can't go before the
 // pair that takes its place is there.
 pub fn steps_to_smallest(round: Round) -> List<Text> {
   smallest = round.smallest_set() else return []
   rows = round.rows.numbers
   added = smallest.filter(case => not rows.has(case)).map(case => spelled(case, round.count))
-  dropped = rows.keys().filter(case => not smallest.has(case)).map(case => "{rows[case]}")
+  dropped = rows.keys().filter(case => not smallest.has(case)).map(case => rows[case])
 
   var steps = List<Text>()
   if not added.is_empty() { steps.push("Add {joined(added)}.") }
-  if not dropped.is_empty() {
-    noun = if dropped.size == 1 { "row" } else { "rows" }
-    steps.push("Drop {noun} {joined(dropped)}.")
-  }
-
+  if not dropped.is_empty() { steps.push("Drop {named_rows(dropped)}.") }
   steps
+}
+
+// As in "rows 1, 2 and 5".
+fn named_rows(numbers: [Int]) -> Text {
+  noun = if numbers.size == 1 { "row" } else { "rows" }
+  "{noun} {joined(numbers.map(number => "{number}"))}"
 }
 
 // As in "TFT".

@@ -17,3 +17,11 @@
 .report-masked { --tone: var(--masking) }
 .report-invalid { --tone: var(--tested) }
 .stale { --tone: #9fb1c5 }
+
+/* The button stands beside the verdict, where it adds no height, or below it on a phone. */
+.report:has(.swap) { grid-template-columns: auto 1fr auto }
+
+@media (max-width: 620px) {
+  .report:has(.swap) { grid-template-columns: auto 1fr }
+  .swap { grid-column: 1 / -1 }
+}

@@ -25,6 +25,11 @@ pub view Report() {
           </strong>
           <p>{feedback.detail}</p>
         </div>
+        if session.exercise.swap_on_offer() is some(condition) {
+          <button class="swap" on.click={session.use_only(run.pair)}>
+            "Use only this pair for {letter(condition)}"
+          </button>
+        }
       </div>
     } else {
       <div class="report">

@@ -2,7 +2,7 @@
 import icons { Icon }
 import widgets/dialog
 import ../logic/cases { all_cases }
-import ../logic/feedback { refusal, steps_to_smallest }
+import ../logic/feedback { refusal, steps_to_smallest, swap_report }
 import ../logic/rows { Rows }
 import ../session
 import ./case_table { CaseTable }
@@ -66,6 +66,7 @@ view Trimming() {
   // It takes the focus when its button goes.
   <div class="trimming" role="status" tabindex="-1">
     if refusal(session.exercise) is some(reason) { <p class="alert warning refusal">{reason}</p> }
+    if swap_report(session.exercise) is some(report) { <p class="alert swapped">{report}</p> }
     <p class="success">
       "The set is complete, with {session.round.rows.numbers.size} cases. "
       if session.fewer_cases is some(fewest) {

@@ -304,3 +304,160 @@ test "a tab that's out of date shows no advice for a set that another has made l
   run_pair(tab, "FTT", "TTT")
   expect tab.count(css(".advice")) == 0
 }
+
+const use_only_for_a = "Use only this pair for A"
+
+fn row_numbers(tab: BrowserTab) -> Text { tab.texts(css(".test-set .case-number")).join(" ") }
+
+// Whatever the page says about her last drop.
+fn drop_messages(tab: BrowserTab) -> List<Text> { tab.texts(css(".trimming .alert")) }
+
+fn run_pairs(tab: BrowserTab, pairs: [(Str, Str)]) {
+  for (first, second) in pairs { run_pair(tab, first, second) }
+}
+
+test "one press swaps in a better pair, and names the rows that went until her next run" {
+  tab = five_rows()
+  expect tab.count(css(".swap")) == 0
+  run_pair(tab, "FTF", "TTF")
+  expect row_numbers(tab) == "1 2 3 4 5 6" and tab.is_focused("Run both cases")
+  tab.click(use_only_for_a)
+  expect tab.is_focused(css(".bench"))
+  for _ in 0..2 {
+    expect drop_messages(tab) == ["Dropped rows 1 and 2."]
+    expect tab.is_visible("The set is complete, with 4 cases. That's the fewest possible.")
+    expect rows_of(tab, ".test-set") == ["3TFFFBC", "4TTFTAB", "5TFTTC", "6FTFFA"]
+    expect tab.texts(css(".score > *")) == ["3 points", "3 at the first try", "1 lean set"]
+    expect tab.count(css(".swap, .could-trim")) == 0
+    tab.reload()
+  }
+
+  tab.click("B in case 1")
+  expect drop_messages(tab) == ["Dropped rows 1 and 2."]
+  run_pair(tab, "FFF", "TFF")
+  expect drop_messages(tab).is_empty()
+}
+
+test "there's no swap while a condition is open, or when no other row is marked" {
+  tab = open_on("A and (B or C)")
+  run_pairs(tab, [("FTT", "TTT"), ("TFF", "TTF"), ("FTF", "TTF")])
+  expect tab.is_visible("A matters by itself") and tab.count(css(".swap")) == 0
+  run_pairs(tab, [("TFF", "TFT"), ("FTT", "TTT")])
+  expect tab.is_visible("3 points") and tab.count(css(".swap")) == 0
+}
+
+test "a swap is offered only while the switches are as she ran them, and both cases are in the set" {
+  tab = six_rows()
+  tab.click("C in case 1")
+  expect tab.count(css(".swap")) == 0
+  tab.click("C in case 1")
+  expect tab.is_visible(use_only_for_a)
+  tab.reload()
+  expect tab.is_visible(use_only_for_a)
+  tab.click("Drop row 6")
+  expect tab.count(css(".swap")) == 0
+  tab.click("Run both cases")
+  tab.click(use_only_for_a)
+  expect row_numbers(tab) == "3 4 5 7"
+}
+
+test "a swap drops every other pair for its condition" {
+  tab = open_on("A and (B or C or D)")
+  run_pairs(tab, [("FTTT", "TTTT"), ("TFFF", "TTFF"), ("TFFF", "TFTF"), ("TFFF", "TFFT")])
+  run_pairs(tab, [("FTTF", "TTTF"), ("FTFF", "TTFF")])
+  tab.click(use_only_for_a)
+  expect drop_messages(tab) == ["Dropped rows 1, 2, 7 and 8."]
+  expect row_numbers(tab) == "3 4 5 6 9" and tab.is_visible("1 lean set")
+}
+
+test "in a handover, she swaps in pairs that build on the colleague's rows" {
+  tab = open_on("(A and B) or (C and D)", inherited: ["FTFT", "TTFT", "FTTT", "FFFF"])
+  for label in ["B has no pair", "Check my review", "Fill the gaps"] { tab.click(label) }
+  run_pairs(tab, [("TFFF", "TTFF"), ("FFTF", "FFTT"), ("TTFT", "TFFT")])
+  tab.click("Use only this pair for B")
+  expect drop_messages(tab) == ["Dropped rows 5 and 6."]
+  expect tab.is_visible("The set is complete, with 7 cases. It can be done in 6.")
+  run_pair(tab, "FTTT", "FTTF")
+  tab.click("Use only this pair for D")
+  expect drop_messages(tab) == ["Dropped rows 7 and 8."] and row_numbers(tab) == "1 2 3 4 9 10"
+  expect tab.is_visible("2 points") and tab.is_visible("1 lean set")
+}
+
+test "a swap that makes the set lean puts the advice away, and doesn't win back the lean set" {
+  tab = five_rows()
+  tab.click("Show a smallest set")
+  run_pair(tab, "FTF", "TTF")
+  expect tab.count(css(".advice")) == 1
+  tab.click(use_only_for_a)
+  expect row_numbers(tab) == "3 4 5 6" and tab.count(css(".advice")) == 0
+  expect tab.is_visible("0 lean sets")
+}
+
+test "a swap leaves a row that another condition needs, and doesn't name it" {
+  tab = open_on("A and (B or C)")
+  run_pairs(tab, [("FTF", "TTF"), ("TFF", "TTF"), ("TFF", "TFT"), ("FTT", "TTT")])
+  tab.click(use_only_for_a)
+  expect drop_messages(tab) == ["Dropped row 1."] and tab.count(css(".swap")) == 0
+  expect rows_of(tab, ".test-set") == ["2TTFTB", "3TFFFBC", "4TFTTC", "5FTTFA", "6TTTTA"]
+}
+
+test "a swap says so if every marked row is a colleague's" {
+  tab = open_on("A and (B or C)", inherited: ["FTT", "TTT"])
+  for label in ["B has no pair", "Check my review", "Fill the gaps"] { tab.click(label) }
+  run_pairs(tab, [("TFF", "TTF"), ("TFF", "TFT"), ("FTF", "TTF")])
+  tab.click(use_only_for_a)
+  expect row_numbers(tab) == "1 2 3 4 5 6"
+  expect drop_messages(tab)
+    == ["No rows were dropped, since each is a colleague’s, or needed for another condition."]
+}
+
+// Rows 1 and 2 are the other pair for A. C needs the one, and B the other.
+test "a swap says so if every marked row is needed" {
+  tab = open_on("(A and B) or (C and D)")
+  run_pairs(tab, [("FTFT", "TTFT"), ("TFFT", "TTFT"), ("FTFT", "FTTT"), ("FTTF", "FTTT")])
+  run_pair(tab, "FTFF", "TTFF")
+  tab.click(use_only_for_a)
+  expect row_numbers(tab) == "1 2 3 4 5 6 7"
+  expect drop_messages(tab) == ["No rows were dropped, since each is needed for another condition."]
+}
+
+test "a swap's message takes a refusal's place, and goes at her next drop or rerun" {
+  tab = six_rows()
+  tab.click("Drop row 3")
+  tab.click(use_only_for_a)
+  expect drop_messages(tab) == ["Dropped rows 1 and 2."]
+  (label, expected) = each(("Drop row 6", "Row 6 is needed for A."), ("Run both cases", ""))
+  tab.click(label)
+  expect drop_messages(tab).join("") == expected
+}
+
+test "tabs share a swap and its message" {
+  one = six_rows()
+  another = open_tab("/")
+  another.click(use_only_for_a)
+  expect drop_messages(one) == ["Dropped rows 1 and 2."] and row_numbers(one) == "3 4 5 6"
+  expect one.count(css(".swap")) == 0
+}
+
+test "a swap that another tab has taken off offer only brings the tab up to date" {
+  (steps, rows, message, offers) = each(
+    ("C in case 1", "1 2 3 4 5 6", "", 0),
+    ("Drop row 6", "1 2 3 4 5", "", 0),
+    ("Drop row 3, C in case 1", "1 2 3 4 5 6", "Row 3 is needed for B and C.", 0),
+    ("Use only this pair for A", "3 4 5 6", "Dropped rows 1 and 2.", 0),
+    // Here A's old pair is on offer instead.
+    ("Flip C in both cases, Run both cases", "1 2 3 4 5 6", "", 1),
+  )
+
+  tab = out_of_date_after(steps.split_text(", ").list().map(step => Text(step)))
+  saved_text = tab.stored(:local, "drill")
+  tab.click(use_only_for_a)
+  expect row_numbers(tab) == rows and drop_messages(tab).join("") == message
+  expect tab.count(css(".swap")) == offers and tab.stored(:local, "drill") == saved_text
+}
+
+test "a pair is still on offer if another tab has run it the other way round" {
+  tab = out_of_date_after(["Flip A in both cases", "Run both cases"])
+  tab.click(use_only_for_a)
+  expect drop_messages(tab) == ["Dropped rows 1 and 2."] and row_numbers(tab) == "3 4 5 6"
+}
