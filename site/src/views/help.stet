@@ -59,6 +59,9 @@ pub view Help() {
         "Each case costs time on the rig, so once a rule is finished you can trim its set, if you like. Run a valid pair to add its cases, and drop the rows that you no longer need. A row stays if it’s a colleague’s, or if a condition would lose its last pair."
       </p>
       <p>
+        "When you run a better pair for a condition, “Use only this pair” drops the other rows that are marked with it, apart from any that have to stay."
+      </p>
+      <p>
         "A set is lean when no complete set is smaller. Each rule whose set gets there counts as one lean set, unless you’ve asked to see a smallest set first. Trimming never changes your points."
       </p>
       <details><summary>"Keys"</summary><shortcuts.Sheet commands={commands.available}/></details>

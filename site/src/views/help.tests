@@ -31,4 +31,5 @@ test "the help explains trimming" {
   tab = open_on("A and B")
   tab.click("How it works")
   expect tab.is_visible("Trimming a finished set") and tab.has_text(css("dialog"), "A set is lean")
+  expect tab.has_text(css("dialog"), "“Use only this pair” drops the other rows")
 }
