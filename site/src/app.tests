@@ -101,6 +101,47 @@ test "with six conditions, the bench's buttons fit a laptop's window" {
   expect button.y + button.height - page.y <= 768
 }
 
+// The same rules, but the first has an "and" at its top, so that A has a second pair to swap in.
+test "with a swap on offer, a six-condition bench fits a laptop's window and a phone's width" {
+  set_time_limit(2m)
+  (rule, first, second) = each(
+    (
+      "not (not A and not B) and not (not (not C or D) and not (not E or not G))",
+      "FFTFTF",
+      "TFTFTF",
+    ),
+    ("not (not A or (not B and not C)) and not (D or not (not E and not G))", "FTTFFF", "TTTFFF"),
+    ("not A or (not B and (not C or (not D and (not E or G))))", "FTTTTT", "TTTTTT"),
+    ("not (not A and (B or not A)) or (not C and not (D or not E))", "FTTTT", "TTTTT"),
+  )
+
+  widest = nestings_around(rule_of("not (not (A and B) and not (C and D))"), 0)[1]
+  tab = open_on(rule, returning: widest)
+  tab.resize(1366, 768)
+  finish_round(tab)
+  run_pair(tab, first, second)
+  expect tab.count(css(".swap")) == 1
+  (page, bench) = (tab.bounding_box(css("html")), tab.bounding_box(css(".bench")))
+  expect bench.y + bench.height - page.y <= 768
+  for width in [320, 360, 640] {
+    tab.resize(width, 768)
+    for part in ["html", ".bench", ".report", ".swap"] {
+      expect not tab.overflows_horizontally(css(part))
+    }
+  }
+}
+
+test "a second tap where the swap's button was can't land on the bench's other buttons" {
+  tab = open_on("A and (B or C)")
+  tab.resize(each(320, 390, 1366), 768)
+  finish_round(tab)
+  run_pair(tab, "FTT", "TTT")
+  (bench, swap) = (tab.bounding_box(css(".bench")), tab.bounding_box(css(".swap")))
+  tab.click(css(".swap"))
+  footer = tab.bounding_box(css(".bench footer")).y - tab.bounding_box(css(".bench")).y
+  expect tab.count(css(".swap")) == 0 and swap.y + swap.height - bench.y <= footer
+}
+
 test "on a phone, a “not” stays level with its bracket" {
   tab = open_on("not (A or (not B and not (C or D))) and (E or not G)")
   tab.resize(each(320, 360), 800)

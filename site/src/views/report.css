@@ -18,10 +18,13 @@
 .report-invalid { --tone: var(--tested) }
 .stale { --tone: #9fb1c5 }
 
-/* The button stands beside the verdict, where it adds no height, or below it on a phone. */
+/* The button stands beside the verdict, where it adds no height. */
 .report:has(.swap) { grid-template-columns: auto 1fr auto }
+.swap { border: 1px solid var(--tone); background: none }
+.swap:hover { background: color-mix(in srgb, var(--tone) 18%, transparent) }
 
+/* On a phone it goes above. If it were below, "Next rule" would move up under a second tap. */
 @media (max-width: 620px) {
   .report:has(.swap) { grid-template-columns: auto 1fr }
-  .swap { grid-column: 1 / -1 }
+  .swap { grid-area: 1 / 1 / auto / -1 }
 }
