@@ -1,4 +1,10 @@
+import json
 import test_tabs { BrowserTab, css, open_tab }
+import ../logic/drill { Drill }
+import ../logic/exercise { Exercise }
+import ../logic/helpers { rule_of }
+import ../logic/pairs { valid_pairs }
+import ../logic/round { Round }
 import ../page_helpers { finish_round, open_on, open_saved, rows_of, rule_on, run_pair }
 
 with test_tabs
@@ -460,4 +466,23 @@ test "a pair is still on offer if another tab has run it the other way round" {
   tab = out_of_date_after(["Flip A in both cases", "Run both cases"])
   tab.click(use_only_for_a)
   expect drop_messages(tab) == ["Dropped rows 1 and 2."] and row_numbers(tab) == "3 4 5 6"
+}
+
+// A has 31 pairs here, and the set holds them all. Rows 4 to 7 are marked A, but are needed.
+test "the largest swap drops 56 rows, and names them within a phone's width" {
+  set_time_limit(2m)
+  rule = rule_of("A and (B or C or D or E or G)")
+  var round = Round(rule, []), drill = Drill(7)
+  for condition in 0..6 { _ = round.submit(valid_pairs(rule, 6, condition)[0]) }
+  for pair in valid_pairs(rule, 6, 0) { round.add(pair) }
+  drill.exercise = Exercise(:ignition, round)
+
+  tab = open_saved(json.encode(drill))
+  tab.resize(320, 768)
+  run_pair(tab, "FTFFFF", "TTFFFF")
+  expect tab.is_visible("The set is complete, with 63 cases. It can be done in 7.")
+  tab.click(use_only_for_a)
+  from_8_to_62 = List.filled_by(55, i => "{8 + i}").join(", ")
+  expect drop_messages(tab) == ["Dropped rows {from_8_to_62} and 63."]
+  expect row_numbers(tab) == "1 2 3 4 5 6 7" and not tab.overflows_horizontally(css("html"))
 }
