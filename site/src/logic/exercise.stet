@@ -167,13 +167,41 @@ pub fn Exercise.drop_row(edit self, number: Int) {
 
 // The condition for which she may use only the pair on the bench.
 pub fn Exercise.swap_on_offer(self) -> Condition? {
+  claim every condition: Condition {
+    (result == condition)
+      == (@current_run() is not none
+        and isolates(@round.rule, @bench, condition)
+        and any case: Case { @round.is_rival(case, @bench) })
+  }
+
   run = try @current_run()
   :counts(condition) = run.verdict else return none
-  if @round.rivals_of(@bench).is_empty() { none } else { condition }
+  rivals = @round.rivals_of(@bench)
+  if rivals.is_empty() { return none }
+  prove @round.is_rival(rivals[0], @bench)
+  condition
 }
 
 // It's told the pair that she saw, so a tab that's out of date can't swap in another.
 pub fn Exercise.use_only(edit self, pair: Pair) {
+  spec is_on_offer = (old self).swap_on_offer() is not none
+    and (pair == old @bench or Pair { first: pair.second, second: pair.first } == old @bench)
+  claim is_on_offer or identical(self, old self)
+
+  // The set loses only rivals of the pair that she saw, and she's told of just the rows that went.
+  claim every case: Case {
+    (old @round).is_rival(case, pair)
+      or @round.rows.numbers.has(case) == (old @round).rows.numbers.has(case)
+  }
+
+  claim if is_on_offer {
+    @swapped_out is some(named) and every number: Int {
+      named.has(number) == any case: Case {
+        (old @round).rows.numbers.get(case) == number and not @round.rows.numbers.has(case)
+      }
+    }
+  }
+
   if @swap_on_offer() is none or not @bench.is_in([pair.first, pair.second]) { return }
   @last_drop = none
   @swapped_out = @round.use_only(@bench)

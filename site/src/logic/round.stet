@@ -353,7 +353,7 @@ pub fn Round.drop(edit self, case: Case) {
   // The case goes just when the rest would do, and no other case ever does.
   spec can_go = (old self).is_finished() and (old self).accepts((old self).rows_without(case))
   claim every other: Case {
-    if @covers_rule {
+    if @covers_rule or other != case or not (old @rows).numbers.has(case) {
       @rows.numbers.has(other)
         == ((old @rows).numbers.has(other) and not (other == case and can_go))
     }
@@ -362,6 +362,10 @@ pub fn Round.drop(edit self, case: Case) {
   claim if @fits_bench() {
     @counts_as_lean == (old @counts_as_lean or (can_go and @advice is :unasked and @is_lean()))
   }
+
+  claim if @covers_rule { can_go or identical(self, old self) }
+  claim @rows.numbers.size <= (old @rows).numbers.size
+  claim (@advice is :unasked) == (old @advice is :unasked)
 
   spec rest = @rows_without(case)
   proof if @covers_rule { questions_are_enough(self, rest) }
@@ -372,27 +376,117 @@ pub fn Round.drop(edit self, case: Case) {
   @note_if_lean()
 }
 
-// The other cases that are marked with the pair's condition. There are none unless the round is
-// finished, and the pair is valid and in the set.
+// The ticket's rule: the round is finished, the pair is valid and in the set, and this is some
+// other row that's marked with its condition.
+pub spec fn Round.is_rival(self, case: Case, pair: Pair) -> Bool {
+  (every question in @questions { question.answer is not none })
+    and @rows.numbers.has(pair.first)
+    and @rows.numbers.has(pair.second)
+    and @rows.numbers.has(case)
+    and case != pair.first
+    and case != pair.second
+    and any condition in 0..@count {
+      isolates(@rule, pair, condition) and any second in @rows.numbers.keys() {
+        isolates(@rule, Pair { first: case, second }, condition)
+      }
+    }
+}
+
+// The cases that she could swap out for this pair, in the order of their rows.
 pub fn Round.rivals_of(self, pair: Pair) -> List<Case> {
+  claim every case: Case { result.has(case) == @is_rival(case, pair) }
+
   :counts(condition) = judge(@rule, pair) else return []
   test_set = @test_set()
   if not @is_finished() or not pair.is_in(test_set) { return [] }
-  test_set.filter(case => not pair.has(case) and @shown_by(case).has(condition))
+  prove every other: Condition { isolates(@rule, pair, other) == (other == condition) }
+  prove not @is_open(condition)
+  var rivals = List<Case>()
+  for at, case in test_set {
+    invariant every other: Case {
+      rivals.has(other) == (test_set[..at].has(other) and @is_rival(other, pair))
+    }
+
+    if not pair.has(case) and @shown_by(case).has(condition) { rivals.push(case) }
+  }
+
+  rivals
 }
 
 // Drops each of the pair's rivals that can go, and returns the numbers of the rows that went.
 pub fn Round.use_only(edit self, pair: Pair) -> List<Int> {
-  // They're listed first, since a row loses its mark when its partner goes.
-  rivals = @rivals_of(pair)
-  var dropped = List<Int>()
-  for case in rivals {
-    number = @rows.numbers[case]
-    @drop(case)
-    if not @rows.numbers.has(case) { dropped.push(number) }
+  claim @questions == old @questions
+
+  // Only a rival goes, so her pair stays, and so does each row that isn't marked with its
+  // condition.
+  claim every case: Case {
+    (old self).is_rival(case, pair) or @rows.numbers.has(case) == (old @rows).numbers.has(case)
   }
 
-  dropped
+  // A rival stays only if the set wouldn't do without it.
+  claim every case: Case {
+    if @covers_rule and (old self).is_rival(case, pair) and @rows.numbers.has(case) {
+      not @accepts(@rows_without(case))
+    }
+  }
+
+  // Just the rows that went are named.
+  claim every number: Int {
+    result.has(number) == any case: Case {
+      (old @rows).numbers.get(case) == number and not @rows.numbers.has(case)
+    }
+  }
+
+  // It isn't help, and the rule counts as lean as it would after any drop.
+  claim (@advice is :unasked) == (old @advice is :unasked)
+  claim if (old self).fits_bench() and not result.is_empty() {
+    @counts_as_lean == (old @counts_as_lean or (@advice is :unasked and @is_lean()))
+  }
+
+  // They're listed first, since a row loses its mark when its partner goes.
+  (before, rivals) = (copy self, @rivals_of(pair))
+  for at, rival in rivals {
+    invariant @rule == before.rule and @count == before.count and @inherited == before.inherited
+    invariant @questions == before.questions and @covers_rule == before.covers_rule
+    invariant (@advice is :unasked) == (before.advice is :unasked)
+    invariant every case: Case {
+      if @rows.numbers.has(case) {
+        before.rows.numbers.has(case)
+      } else {
+        rivals.has(case) or not before.rows.numbers.has(case)
+      }
+    }
+
+    invariant every case in rivals[..at] {
+      if @covers_rule and @rows.numbers.has(case) { not @accepts(@rows_without(case)) }
+    }
+
+    invariant if before.fits_bench() {
+      identical(self, before)
+        or @counts_as_lean == (before.counts_as_lean or (@advice is :unasked and @is_lean()))
+    }
+
+    spec earlier = self
+    @drop(rival)
+    prove every case: Case {
+      if @accepts(@rows_without(case)) { earlier.accepts(earlier.rows_without(case)) }
+    } by {
+      needed_case_stays_needed(earlier, self, case)
+    }
+  }
+
+  before.rows.missing_from(@rows)
+}
+
+proof fn needed_case_stays_needed(earlier: Round, later: Round, case: Case) {
+  require later.rule == earlier.rule, later.inherited == earlier.inherited
+  require every other: Case {
+    earlier.rows.numbers.has(other) or not later.rows.numbers.has(other)
+  }
+
+  claim if later.accepts(later.rows_without(case)) { earlier.accepts(earlier.rows_without(case)) }
+
+  more_cases_show_as_much(later.rows_without(case), earlier.rows_without(case), earlier.rule)
 }
 
 spec fn Round.rows_among(self, test_set: [Case]) -> Int {

@@ -58,3 +58,24 @@ pub fn Rows.case_in(self, number: Int) -> Case? {
 
   none
 }
+
+// The numbers of the rows whose cases the later set hasn't got, in order.
+pub fn Rows.missing_from(self, later: Rows) -> List<Int> {
+  claim every number: Int {
+    result.has(number)
+      == any case: Case { @numbers.get(case) == number and not later.numbers.has(case) }
+  }
+
+  var missing = List<Int>()
+  for case, number in @numbers {
+    invariant every listed: Int {
+      missing.has(listed) == any done: Case {
+        not _rest.has(done) and @numbers.get(done) == listed and not later.numbers.has(done)
+      }
+    }
+
+    if not later.numbers.has(case) { missing.push(number) }
+  }
+
+  missing
+}
