@@ -112,10 +112,12 @@ and none says what the page draws. What's in the last column is only tested.
 | A row of a test set is marked with a condition just when that isn't open, and the set holds the row's valid partner for it. | `Round.shown_by` | That nothing is marked before a review is checked. |
 | The pair that earns a point joins the set. After that pair has finished the rule, any valid pair does. No other case is added. A row keeps its number, and a new row gets a higher one than any before. | `Round.submit`, `Round.add`, `Exercise.run`, `Rows` | That case 1 goes first, and that rows are listed in order and outlast a reload. An older save's numbers. |
 | A finished set is complete, and has the colleague's rows, whatever she adds or drops. A case is dropped just when the rule is finished and the rest would do. The conditions that need a case are just those that would lose their last pair. | `Round`, `finished_set_is_complete`, `Round.drop`, `Round.needing` | Finding a row's case from its number, and wording the refusal. |
+| "Use only this pair" is on offer just when the rule is finished, the bench holds her last run, that's a valid pair in the set, and another row is marked with its condition. A press for any other pair changes nothing. | `Exercise.swap_on_offer`, `Round.rivals_of`, `Exercise.use_only` | That a run is remembered until she runs again, and that the page sends the pair that it shows. |
+| That button adds no case, and keeps her pair and every row that isn't marked with its condition. A marked row stays only if it's a colleague's, or the set would be incomplete without it. The numbers to report are just those of the rows that went. If any went, the rule counts as lean as after any drop. | `Round.use_only`, `Exercise.use_only` | That a press on offer makes that swap. Which of two rows goes if only one can. The message's order and wording, and how long it stays. |
 | The number that's named is the true fewest: a complete set with the colleague's rows has that many cases, and none that the switches could make has fewer. A finished set is called the fewest possible just when it's lean. | `Round.fewer_cases`, `Round.smallest_set` | That the search stops, and how soon. |
 | The smallest set is lean, and no lean set keeps more of her rows. Each case that she lacks is in a valid pair, so she can add it. Asking for it leaves her set alone. | `Round.smallest_set`, `Round.ask_for_smallest` | Turning it into rows to drop and cases to add, that following those gets her there, and when it's in view. |
 | A rule begins to count as lean just when her last answer or a drop leaves a lean set, and she hasn't asked for a smallest one. No move takes that back, and going on to a new rule leaves the count as it was. | `Round`, `Round.submit`, `Round.drop`, `Exercise`, `Drill.run`, `Drill.start_round` | That the count outlasts a reload, and that an older save's rule in hand counts. |
-| A run in a finished rule changes no points, first tries, stage progress or nestings. Dropping a row and asking for a smallest set can't reach those. | `Drill.run` | That the page's buttons call just those. |
+| A run in a finished rule changes no points, first tries, stage progress or nestings. Dropping a row, using only one pair and asking for a smallest set can't reach those. | `Drill.run` | That the page's buttons call just those. |
 
 These are **checked at run time**.
 
@@ -143,4 +145,4 @@ The page uses Stet's look, icons, dialogs, shortcuts and extra/data_table. It le
 stages, since their arrow keys select as they move, and selecting a stage deals a new rule. It
 leaves out toasts for the verdicts, since a verdict has to stay beside the diagram that it explains,
 and for the message about a lost save, since a move can't take a toast away. The same goes for a
-refused drop, which stays under the set until her next run or drop.
+refused drop and for the list of dropped rows, which stay under the set until her next run or drop.
