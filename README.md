@@ -90,34 +90,60 @@ condition or a row. If its rows set such a switch, the fewest that's named may b
 
 ## The rules that it keeps
 
-These are **proved**, for every rule of up to six conditions. A proof covers the calls that return,
-and none says what the page draws. What's in the last column is only tested.
+The tables say what's **proved**, for every rule of up to six conditions, and what's **only tested**
+beside it. The *bench* is where you set the two cases. A condition is *open* if it's asked about and
+you haven't shown it yet. A *miss* is a pair where just one condition differs, and yet the outcome
+stays the same. A *mask* is a part of the rule that stops that change at a gate.
 
-| Proved | Claims in site/src/logic | Where it stops |
+These gaps are shared:
+
+- Each proof is about one step of the logic, such as a run, a drop, a swap or dealing a rule. It's
+  only tested that a button takes the right step, that the page shows the result, and that the
+  result outlasts a reload.
+- No proof says that a step finishes, or how soon. That matters for writing a new rule, which tries
+  drafts until one will do, and for finding the smallest set.
+- The proofs about the fewest cases and lean sets assume that rows set only the rule's own switches.
+  That they do is only tested.
+
+### Pairs and points
+
+| Proved | Only tested | Claims in site/src/logic |
 |-|-|-|
-| A pair counts when exactly one condition differs and the outcome changes, and only then. It doesn't matter which case is first. | `judge`, `order_makes_no_difference`, `Rule.outcome` | That the rule is written out, and read back, as it's judged. |
-| Every condition that's asked about has such a pair in the truth table, including the one that the bench is turned to. The bench only turns to one that's still open. | `Round`, `Exercise`, `focus_has_a_pair` | Which open one it turns to. |
-| Every condition in the rule that has a pair is asked about once, unless the colleague's set already shows it. One is called impossible just when it has no pair. | `Round`, `Round.new`, `Round.standing`, `Exercise` | That a colleague's set has gaps. |
-| Any valid pair for a condition that's still open earns one point, whatever misses or hints came before, and closes that condition. Nothing else changes a drill's points. | `Round.submit`, `Drill.run`, `Drill` | The count of first tries, and progress through the stages. |
-| No move makes the two cases differ in a condition that the rule hasn't got. | `Exercise` | That each switch moves its own case. |
-| A pair that counts has no mask. If only one condition differs, it's written once, and the outcome stays the same, there's a mask. A mask never has that condition in it, and has the value that settles its gate in both cases. | `masks` | That all masks are found, the innermost first, and at the right gates. Which of a repeated condition's masks are to blame. |
-| The conditions blamed for a mask are in it, and it can't be lifted without flipping one. | `causes` | That no more of its conditions are blamed than give it its value. |
-| A masked miss on an open condition puts its first mask's nesting on the list with no passes, unless those cases were just run. No nesting leaves the list. | `Drill.run`, `WatchList.record_miss`, `Drill` | Working out a mask's nesting, and whether the cases were just run. |
-| Nothing else lists a nesting, adds a miss to one or takes its passes away. | `Drill.run`, `Drill` | The same. |
-| A nesting needs two passes. It gains one just when a condition that's written once is shown through it, with no hint or masked miss on that condition, and it has had no miss or pass in this rule. | `Drill.run`, `Drill`, `WatchList.record_pass`, `Exercise`, `Exercise.run`, `Exercise.take_hint` | Which nestings a condition goes through. That a run with no difference, or several, costs the first try too, and that nothing else does. |
-| While any nesting is uncleared, an uncleared one is chosen for the next rule, in turn. | `Drill.start_round`, `WatchList.deal` | That the rule really has it, and asks about a condition in it. All 144 nestings are tried at each size. The writer drafts rules until one will do, and isn't proved to stop. |
-| A new rule is never the one just before, or one that's noted for its nesting. Leaving a rule notes it for each nesting that had a miss or a pass there. A miss's rule replaces the earlier ones, and a pass's is added. | `Drill.start_round`, `WatchList.leave_rule`, `write_new_rule`, `Drill.run` | That a rule grows only when its size is used up, which the writer takes to be so after 200 drafts that she knows. That rules which read the same are equal, that the notes outlast reloads and other moves, and that other nestings' rules are avoided. |
-| For a condition that's written once, any pair that follows the hint counts. | `needs` | That a hint can be followed, its wording, and hints for a repeated condition. |
-| A row of the truth table lists just the conditions that it can show. | `Round.could_show` | That the table has every row. |
-| A row of a test set is marked with a condition just when that isn't open, and the set holds the row's valid partner for it. | `Round.shown_by` | That nothing is marked before a review is checked. |
-| The pair that earns a point joins the set. After that pair has finished the rule, any valid pair does. No other case is added. A row keeps its number, and a new row gets a higher one than any before. | `Round.submit`, `Round.add`, `Exercise.run`, `Rows` | That case 1 goes first, and that rows are listed in order and outlast a reload. An older save's numbers. |
-| A finished set is complete, and has the colleague's rows, whatever she adds or drops. A case is dropped just when the rule is finished and the rest would do. The conditions that need a case are just those that would lose their last pair. | `Round`, `finished_set_is_complete`, `Round.drop`, `Round.needing` | Finding a row's case from its number, and wording the refusal. |
-| "Use only this pair" is on offer just when the rule is finished, the bench holds her last run, that's a valid pair in the set, and another row is marked with its condition. A press for any other pair changes nothing. | `Exercise.swap_on_offer`, `Round.rivals_of`, `Exercise.use_only` | That a run is remembered until she runs again, and that the page sends the pair that it shows. |
-| That button adds no case, and keeps her pair and every row that isn't marked with its condition. A marked row stays only if it's a colleague's, or the set would be incomplete without it. The numbers to report are just those of the rows that went. If any went, the rule counts as lean as after any drop. | `Round.use_only`, `Exercise.use_only` | That a press on offer makes that swap. Which of two rows goes if only one can. The message's order and wording, and how long it stays. |
-| The number that's named is the true fewest: a complete set with the colleague's rows has that many cases, and none that the switches could make has fewer. A finished set is called the fewest possible just when it's lean. | `Round.fewer_cases`, `Round.smallest_set` | That the search stops, and how soon. |
-| The smallest set is lean, and no lean set keeps more of her rows. Each case that she lacks is in a valid pair, so she can add it. Asking for it leaves her set alone. | `Round.smallest_set`, `Round.ask_for_smallest` | Turning it into rows to drop and cases to add, that following those gets her there, and when it's in view. |
-| A rule begins to count as lean just when her last answer or a drop leaves a lean set, and she hasn't asked for a smallest one. No move takes that back, and going on to a new rule leaves the count as it was. | `Round`, `Round.submit`, `Round.drop`, `Exercise`, `Drill.run`, `Drill.start_round` | That the count outlasts a reload, and that an older save's rule in hand counts. |
-| A run in a finished rule changes no points, first tries, stage progress or nestings. Dropping a row, using only one pair and asking for a smallest set can't reach those. | `Drill.run` | That the page's buttons call just those. |
+| A pair counts just when exactly one condition differs and the outcome changes. Either case can be first. | The rule that you read is the one that's judged. | `judge`, `order_makes_no_difference`, `Rule.outcome` |
+| Every condition that you're asked about has a valid pair. The bench only turns to one that's open. | Which open one it turns to. | `Round`, `Exercise`, `focus_has_a_pair` |
+| Every condition that has a pair is asked about once, unless the colleague's set shows it. You're told that one can't be shown just when it has no pair. | A colleague's set has gaps. | `Round`, `Round.new`, `Round.standing`, `Exercise` |
+| Any valid pair for an open condition shows it and earns one point, whatever misses or hints came before. Nothing else changes a drill's points. | The count of first tries, and progress through the stages. | `Round.submit`, `Drill.run`, `Drill` |
+| No move makes the two cases differ in a condition that the rule hasn't got. | Each switch moves its own case. | `Exercise` |
+| For a condition that's written once, any pair that follows the hint counts. | A hint can be followed. Hints for a repeated condition work. | `needs` |
+| A row of the truth table lists just the conditions that it can show. | The table has every row. | `Round.could_show` |
+
+### Masks and nestings
+
+| Proved | Only tested | Claims in site/src/logic |
+|-|-|-|
+| A pair that counts has no mask. A miss on a condition that's written once always has one. A mask settles its gate in both cases, and never contains the tested condition. | All masks are found, at the right gates, and the innermost first. Which masks are blamed for a repeated condition's miss, where REVIEWS.md has a bug. | `masks` |
+| The conditions that are blamed for a mask are in it, and you can't lift it without flipping one. | No others in it are blamed. | `causes` |
+| A masked miss on an open condition lists its first mask's nesting, with no passes, unless you've just run those cases. Nothing else lists a nesting, adds a miss or takes passes away. No nesting leaves the list. | Working out a mask's nesting, and whether you've just run the cases. | `Drill.run`, `Drill`, `WatchList.record_miss` |
+| Two passes clear a nesting. It gains one just when you show a condition through it at the first try, and it has had no miss or pass in this rule. A repeated condition doesn't count. A hint or a miss costs a condition's first try. | Which nestings a condition goes through. A run with no difference, or several, costs the first try too, and nothing else does. | `Drill.run`, `Drill`, `WatchList.record_pass`, `Exercise`, `Exercise.run`, `Exercise.take_hint` |
+| While any nesting is uncleared, one of those is chosen for the next rule, in turn. | The rule really has that nesting, and asks about a condition in it. All 144 nestings are tried at each size. | `Drill.start_round`, `WatchList.deal` |
+| A new rule is never the one just before, or one that's remembered for its nesting. As you leave a rule, each nesting that had a miss or a pass there remembers it. A miss makes it forget the earlier ones. | Other moves forget no rule. Rules that read the same count as the same. Other nestings' rules are avoided. A rule grows only after 200 drafts in a row that you know. | `Drill.start_round`, `WatchList.leave_rule`, `write_new_rule`, `Drill.run` |
+
+### Test sets and trimming
+
+| Proved | Only tested | Claims in site/src/logic |
+|-|-|-|
+| A row is marked with a condition just when that isn't open, and the set has the row's valid partner for it. | Nothing is marked before a review is checked. | `Round.shown_by` |
+| A pair that earns a point joins the set. Once the rule is finished, any valid pair does. No other case is added. | Case 1 goes first, and rows are listed in order. | `Round.submit`, `Round.add`, `Exercise.run` |
+| No two rows share a number. | A row keeps its number, and no number is used again. That's proved of adding or removing one row, but not of a whole move. | `Rows` |
+| A finished set stays complete, and keeps the colleague's rows. A case can be dropped just when the rule is finished and that would still be so. A case is "needed for" just the conditions that would lose their last pair. | "Drop row" picks that row's case. | `Round`, `finished_set_is_complete`, `Round.drop`, `Round.needing` |
+| "Use only this pair" is offered just when the rule is finished, the bench holds your last run, that's a valid pair in the set, and another row is marked with its condition. A press for any other pair changes nothing. | Your last run is remembered. | `Exercise.swap_on_offer`, `Round.rivals_of`, `Exercise.use_only` |
+| That swap adds no case, and keeps your pair and every row that isn't marked with its condition. A marked row stays only if it's a colleague's, or the set would be incomplete without it. Just the rows that went are named. | Which of two rows goes, if only one can. The message's order, and how long it stays. | `Round.use_only`, `Exercise.use_only` |
+| The fewest cases that's named is the true fewest, counting the colleague's rows. A set is called the fewest possible just when it's lean. | | `Round.fewer_cases`, `Round.smallest_set` |
+| The smallest set is lean, and no lean set keeps more of your rows. Each case that you'd have to add is in a valid pair. Asking for it leaves your set alone. | Following the steps gets you there. When they're in view. | `Round.smallest_set`, `Round.ask_for_smallest` |
+| A rule begins to count as lean just when your last answer, a drop or a swap leaves a lean set, and the rule isn't noted as helped. No move takes that back, and a new rule leaves the count as it was. | Asking for a smallest set notes the rule as helped, and nothing else does. Each rule that counts adds one to the score's lean sets. An older save's rule in hand can count. | `Round`, `Round.submit`, `Round.drop`, `Round.use_only`, `Exercise`, `Drill.run`, `Drill.start_round` |
+| Trimming changes no points, first tries, stage progress or nestings. A run in a finished rule leaves them alone, and the other steps can't reach them. | | `Drill.run` |
+
+### Other checks
 
 These are **checked at run time**.
 
@@ -132,7 +158,7 @@ The page itself is **only tested**. Page tests read back the verdicts, what turn
 the tables and the score. They play the whole course, and try reloads, two tabs, a tab that's out of
 date, full, edited or older storage, a phone's width and a laptop's height. They also check when a
 jump asks first, the message about a lost save, and each step of trimming. Below the page, generated
-sittings are compared with a plain model of the score, the list and the rules that she knows, and
+sittings are compared with a plain model of the score, the list and the remembered rules, and
 masks with a plain search of the rule and with its truth table. Trimming is compared with a plain
 model too, and the smallest set with a search of every set, for up to four conditions.
 
