@@ -47,3 +47,53 @@ All of it was on the built page, in Chromium. Nothing else went wrong.
 - **The largest sets:** seven six-condition rules, with every valid pair added. The slowest swap
   took 0.4 s. With the swap's button showing, the tallest bench that was dealt ended at 734 of
   768 px.
+
+## 2027-01-08, a second review, at 61d71d9
+
+This looked where the review above didn't. It found no new wrong verdict or score, and one small bug.
+
+### The bug above is in handovers too
+
+Cruise dealt `A and (B or not (C and (D or A)))`, with the rows FFTT, TFFT, TTFT and TFTT. The checked
+review says of A, "Rows 1 and 4 differ only in A, but D masked it", and of D, "No pair can show it".
+Only flipping B or C helps. Of 125 handovers with a repeated condition, 2 did this.
+
+### Small bug: the truth table opens by itself
+
+- **Input.** She finishes rule 1, and leaves "See every valid pair" open. In a second tab she starts
+  over. Back in the first, she finishes the new rule 1.
+- **Right answer.** She sees her verdict. The table closed at the new start, and she hasn't asked for
+  it since.
+- **What the page did.** The table opened over the bench. She can close it, and nothing is lost.
+
+### For the owner to decide
+
+- **Should a switch turn red if she has to leave it alone?** Crosswind deals
+  `(A and not B) or (C and A)` (set a new drill's seed to 55, and jump there). TFT with TTT gets "A
+  and C masked B", with both red. That's true of the gate, but B's only pair has A true. Flipping A
+  gives a second miss, "A masked B", and lists a second nesting. 92 of 182 Crosswind rules have such a
+  miss on a condition that's written once. Another red switch always had to move.
+- **Should the page work in a high-contrast theme?** With forced colors, a nesting loses its dots, so
+  it reads "not or", and nothing turns red in the rule or on the switches. In a light theme, the
+  diagram's gates are labeled in black on near black. The verdict can still be read.
+- **Should lean sets outlast a rollback?** With 3 lean sets, I moved one switch in the build from
+  before trimming (2687969). Today's build then showed 0, with no warning. The old text stays under
+  "drill.replaced". A rollback to before the swap (a6fb143) kept the score.
+- **Should the page open from a file?** The spec says "no server". Opened from disk, the release says
+  "This page doesn't run from a file. Put it on a web server."
+
+### What I tried
+
+All of it was on the built or released page, in Chromium. There's no other browser here.
+
+- **Upgrades:** 150 saves made by playing five earlier builds. Each kept its rule, score, rows,
+  switches and nestings in today's, and could be played on.
+- **Dealing:** 1,776 rules, around each of the 64 nestings that a dealt rule can have, and around
+  none. The 888 handovers among them each had two to four gaps, and named the right rows.
+- **Blame:** every miss in 182 Crosswind rules, against their truth tables.
+- **Six conditions:** the truth table of 115 rules, and following the advice to a smallest set. No
+  step took 0.1 s. Nor did dealing, in a sitting of 300 rules.
+- **Other ways to use it:** the keyboard alone, Caps Lock, modifier keys, other keyboard layouts,
+  double taps on a touch screen, dark mode, large text, blocked storage, and 101 rules at 13 window
+  sizes. With 24 px text, the switches cover the numbers in "Case 1" and "Case 2". The letter keys do
+  nothing on a Russian layout.
