@@ -159,6 +159,22 @@ test "going round a nesting by a repeated condition's other path isn't a pass" {
   expect drill.first_tries == 1 and drill.watch_list.traps[0].passes == 0
 }
 
+// A drill on this rule, in which every nesting around the condition has been cleared.
+fn drill_with_cleared_nestings(rule: Str, condition: Condition) -> Drill {
+  var drill = drill_on(rule)
+  nestings = nestings_around(rule_of(rule), condition)
+  for nesting in nestings { drill.watch_list.record_miss(nesting, -2) }
+  for round in [-1, 0] { drill.watch_list.record_pass(nestings, round) }
+  drill
+}
+
+test "a miss that's blamed on no mask takes no passes away" {
+  var drill = drill_with_cleared_nestings("A or (B and (C or not A))", 0)
+  before = copy drill.watch_list
+  try_pair(edit drill, pair_of("FTT", "TTT"))
+  expect drill.watch_list == before
+}
+
 test "a drill that the first version saved in the middle of a handover loses nothing" {
   nesting = `{"gate":"all_of","is_negated":false,`
     + `"tested":{"is_negated":false},"masker":{"is_negated":false}}`

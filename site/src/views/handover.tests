@@ -56,3 +56,12 @@ test "a condition that can't be shown is explained, and is never asked about" {
   tab.click("Fill the gaps")
   expect tab.texts(css(".question")) == ["C"]
 }
+
+test "a checked review blames only switches that help" {
+  tab = open_on("A and (B or not (C and (D or A)))", inherited: ["FFTT", "TFFT", "TTFT", "TFTT"])
+  for label in ["A has no pair", "Check my review"] { tab.click(label) }
+  expect tab.texts(css(".suspect small"))[..2] == [
+    "It’s a gap. Rows 1 and 4 differ only in A, but B and C masked it.",
+    "It’s a gap. Rows 2 and 3 differ only in B, but C masked it.",
+  ]
+}

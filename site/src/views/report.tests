@@ -92,3 +92,62 @@ test "a valid pair for another open condition earns its point, once" {
   )
   expect tab.is_visible("1 point") and tab.is_visible("Show that A matters by itself")
 }
+
+// The verdict's title, the red switches, and how many nestings are listed.
+fn blame_on(rule: Str, first: Str, second: Str) -> (Text, Text, Int) {
+  tab = open_on(rule)
+  run_pair(tab, first, second)
+  red = tab.texts(css(".switches .culprit .letter"))
+  for letters in [".formula .culprit .letter", ".block.culprit"] {
+    expect Set.of(tab.texts(css(letters))) == Set.of(red)
+  }
+
+  (tab.texts(css(".report strong")).join(""), red.join(""), tab.count(css(".trap")))
+}
+
+test "if no mask has a switch that helps, the switches that do are blamed, and no nesting is listed" {
+  expect blame_on("A or (B and (C or not A))", "FTT", "TTT") == ("B masked A", "B", 0)
+  expect blame_on("A and ((B and (C or D)) or not C)", "TTFT", "TTTT") == ("B masked C", "B", 0)
+  expect blame_on("A and (B or not (C and (D or A)))", "FFTT", "TFTT")
+    == ("B and C masked A", "BC", 0)
+}
+
+test "that verdict says how those switches stand, and flipping one earns the point" {
+  expect report_on("A and (B or not (C and (D or A)))", "FFTT", "TFTT")[1]
+    == "The outcome stayed false: B is false and C is true in both cases, and as long as that’s so, A can’t change the outcome."
+  tab = open_on("A or (B and (C or not A))")
+  run_pair(tab, "FTT", "TTT")
+  expect tab.texts(css(".report p")) == [
+    "The outcome stayed true: B is true in both cases, and as long as that’s so, A can’t change the outcome.",
+  ]
+  expect tab.count(css(".masking, .shut, .wire-holding")) == 0
+  run_pair(tab, "FFT", "TFT")
+  expect tab.is_visible("1 point") and tab.is_visible("0 at the first try")
+}
+
+test "no switch is blamed for cancelling out, and a condition with no pair keeps its masks" {
+  expect blame_on("A or (B and (C or not A))", "FTF", "TTF") == ("A cancelled itself out", "", 0)
+  expect blame_on("A or (B and (C or not A))", "FTF", "FTT") == ("A masked C", "A", 0)
+}
+
+test "a mask with no switch that helps is passed over for one that has" {
+  tab = open_on("A or (B and (C or not A)) or D")
+  run_pair(tab, "FTTT", "TTTT")
+  expect tab.texts(css(".report strong, .report p")) == [
+    "D masked A",
+    "The outcome stayed true: D is true in both cases, which holds the “or” at true whatever A does.",
+  ]
+  expect tab.texts(css(".switches .culprit .letter")) == ["D"]
+  expect tab.texts(css(".formula .masking .letter")) == ["D"]
+  expect tab.name_of(css(".trap .pattern")) == "Inside an “or”, a condition masks a condition."
+}
+
+test "of a mask's switches, one that she has to leave alone isn't blamed" {
+  expect blame_on("(A and not B) or (C and A)", "FFT", "FTT") == ("A masked B", "A", 1)
+  expect blame_on("(A and B) or (C and D)", "FTTT", "TTTT") == ("C and D masked A", "CD", 1)
+  tab = open_on("(A and not B) or (C and A)")
+  run_pair(tab, "TFT", "TTT")
+  expect tab.is_visible("C masked B") and tab.texts(css(".switches .culprit .letter")) == ["C"]
+  expect tab.has_text(css(".report p"), "(C and A) is true in both cases")
+  expect tab.name_of(css(".trap .pattern")) == "Inside an “or”, an “and” masks an “and”."
+}
