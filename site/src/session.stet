@@ -4,7 +4,6 @@ import ./logic/cases { Case, Condition }
 import ./logic/colleague { colleague_in }
 import ./logic/drill { Drill }
 import ./logic/exercise { Switched }
-import ./logic/masking { causes }
 import ./logic/pairs { Pair }
 import ./logic/stages { Stage }
 
@@ -24,8 +23,9 @@ pub live fewer_cases = @round.fewer_cases()
 pub live current_run = @exercise.current_run()
 
 // Where the run on the bench was masked, and the conditions that are to blame.
-pub live masks = @current_run?.masks(@round.rule) else []
-pub live culprits = @masks.flat_map(mask => causes(mask.other, @exercise.bench.first))
+live blame = @current_run?.blame(@round.rule)
+pub live masks = @blame?.masks else []
+pub live culprits = @blame?.culprits else []
 
 fn new_seed() -> u32 { u32(Random.below(1 << 32)) }
 

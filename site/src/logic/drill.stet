@@ -1,10 +1,10 @@
 // The whole drill: it deals exercises, keeps the score, and learns from the trainee's misses.
 import json { Json }
 import random
+import ./blame { blame }
 import ./cases { Case, Condition }
 import ./colleague { unfinished_set }
 import ./exercise { Exercise }
-import ./masking { masks }
 import ./nesting { Nesting, nestings_around }
 import ./pairs { isolates, misses }
 import ./round { Round, earns_point, open_is_written }
@@ -66,7 +66,7 @@ spec fn is_fooled_by(exercise: Exercise, nesting: Nesting) -> Bool {
   exercise.current_run() is none and any condition: Condition {
     exercise.round.is_open(condition)
       and misses(exercise.round.rule, exercise.bench, condition)
-      and masks(exercise.round.rule, exercise.bench, condition).first() is some(mask)
+      and blame(exercise.round.rule, exercise.bench, condition).stop is :mask(mask, _)
       and Nesting.at(mask) == nesting
   }
 }
@@ -85,9 +85,9 @@ pub fn Drill.run(edit self) {
     if before.current_run() is none
         and before.round.is_open(condition)
         and misses(rule, before.bench, condition) {
-      match masks(rule, before.bench, condition).first() {
-        some(mask) => @watch_list.was_missed(Nesting.at(mask), @round_number)
-        none => times_written(rule, condition) > 1
+      match blame(rule, before.bench, condition).stop {
+        :mask(mask, _) => @watch_list.was_missed(Nesting.at(mask), @round_number)
+        else => times_written(rule, condition) > 1
       }
     }
   }
@@ -123,7 +123,7 @@ pub fn Drill.run(edit self) {
     :counts(condition) => @credit(condition)
     :same_outcome(condition) => {
       proof open_is_written(before.round, condition)
-      mask = masks(@exercise.round.rule, run.pair, condition).first() else return
+      :mask(mask, _) = blame(@exercise.round.rule, run.pair, condition).stop else return
       @watch_list.record_miss(Nesting.at(mask), @round_number)
     }
     :identical_cases | :several_differ => {}

@@ -252,7 +252,7 @@ type Model {
 
 fn Model.miss(edit self, number: Int, rule: Rule, pair: Pair, condition: Condition) {
   @spoiled.add((number, condition))
-  mask = masks(rule, pair, condition).first() else return
+  :mask(mask, _) = blame(rule, pair, condition).stop else return
   @miss_counts.get_or_insert(Nesting.at(mask), 0) += 1
   @missed_in[Nesting.at(mask)] = number
   @passed_in[Nesting.at(mask)] = Set()

@@ -1,7 +1,7 @@
 // A round as it stands on the test bench: the switches, the condition in hand and the last run.
 import json { Json }
+import ./blame { Blame }
 import ./cases { Case, Condition }
-import ./masking { Meeting }
 import ./nesting { Nesting }
 import ./pairs { Pair, Verdict, differs_only_in, isolates, judge, misses }
 import ./round { Round }
@@ -16,8 +16,8 @@ pub type Phase = reviewing | reviewed | testing
 // `was_open` says whether the verdict is about a condition that still had to be shown.
 pub data Run { pair: Pair, verdict: Verdict, was_open: Bool }
 
-pub fn Run.masks(self, rule: Rule) -> List<Meeting> {
-  if @verdict is :same_outcome(condition) { masking.masks(rule, @pair, condition) } else { [] }
+pub fn Run.blame(self, rule: Rule) -> Blame? {
+  if @verdict is :same_outcome(condition) { blame.blame(rule, @pair, condition) } else { none }
 }
 
 // `returning` is the nesting that the rule was built around. `stumbled` has the conditions that can

@@ -1,7 +1,8 @@
 // What the page says about a run, and about trimming.
+import ./blame { blame }
 import ./cases { Case, Condition, ConditionCount, initial, letter }
 import ./exercise { Exercise, Run }
-import ./masking { Meeting, causes, masks }
+import ./masking { Meeting }
 import ./pairs { Pair }
 import ./round { Round }
 import ./rule { Rule }
@@ -47,8 +48,8 @@ pub fn explain(rule: Rule, run: Run) -> Feedback {
 fn explain_miss(rule: Rule, pair: Pair, condition: Condition) -> Feedback {
   name = letter(condition)
   var detail = "The outcome stayed {rule.outcome(pair.first)}:"
-  found = masks(rule, pair, condition)
-  [mask, ..] = found else {
+  found = blame(rule, pair, condition)
+  :mask(mask, named) = found.stop else {
     detail.add(
       " {name} is in the rule twice, and as one of its paths went true, the other went false."
     )
@@ -58,13 +59,9 @@ fn explain_miss(rule: Rule, pair: Pair, condition: Condition) -> Feedback {
   value = mask.gate.deciding
   detail.add(" {mask.other.bracketed()} is {value} in both cases, which holds the")
   detail.add(" “{mask.gate.word}” at {value} whatever {name} does.")
-  for later in found[1..] { detail.add(" {also_masks(later)}") }
+  for later in found.masks[1..] { detail.add(" {also_masks(later)}") }
 
-  Feedback {
-    tone: :masked,
-    title: "{listed(causes(mask.other, pair.first))} masked {name}",
-    detail,
-  }
+  Feedback { tone: :masked, title: "{listed(named)} masked {name}", detail }
 }
 
 fn also_masks(mask: Meeting) -> Text {

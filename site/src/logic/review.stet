@@ -1,7 +1,7 @@
 // What a review finds about each condition in a colleague's test set.
+import ./blame { blame }
 import ./cases { Condition, letter }
 import ./feedback { listed }
-import ./masking { causes, masks }
 import ./pairs { Pair }
 import ./round { Round }
 
@@ -19,9 +19,9 @@ fn why_unshown(round: Round, condition: Condition) -> Text {
     else return "No two rows differ only in {name}."
 
   attempt = Pair.flipping(start, condition)
-  reason = match masks(round.rule, attempt, condition).first() {
-    some(mask) => "{listed(causes(mask.other, start))} masked it"
-    none => "it cancelled itself out"
+  reason = match blame(round.rule, attempt, condition).stop {
+    :mask(_, named) => "{listed(named)} masked it"
+    :cancelled => "it cancelled itself out"
   }
 
   "Rows {numbers(round, attempt)} differ only in {name}, but {reason}."
