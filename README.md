@@ -18,9 +18,10 @@ change got. If another condition masked it, that condition and its gate turn red
   is built around one from there: one that hasn't come back yet, or else the one that came back
   longest ago. It's cleared once you show a condition through it at the first try, with no hint, in
   two later rules. A condition that's written twice doesn't count for that.
-- **Only a masked miss on an open condition counts against a nesting,** and only against its first
-  mask's. It adds a miss there, and takes that nesting's passes away. A miss that cancels itself
-  out, a miss on a shown condition, and a miss's second mask list no nesting.
+- **Only a masked miss on an open condition counts against a nesting,** and only against that of the
+  first mask that's blamed. It adds a miss there, and takes that nesting's passes away. A miss that
+  cancels itself out, one that's blamed on no mask, a miss on a shown condition, and a miss's second
+  mask list no nesting.
 - **A nesting comes back in a new rule.** A rule that's built around a nesting is never the one
   where that nesting last fooled you, one where you've passed it since, or the one just before. Two
   rules are the same if they read the same in letters. If the usual size has no other, the rule gets
@@ -43,6 +44,25 @@ change got. If another condition masked it, that condition and its gate turn red
   of its two paths, so a mask on the other isn't blamed.
 - **A row keeps its number.** New rows go at the end, case 1 first, and no number is used twice in a
   rule.
+
+### What a miss is blamed on
+
+A switch *helps* if flipping it in both cases, alone or with others, makes your pair valid, and no
+smaller part of those flips would. Verdicts and reviews go by the same rules.
+
+- **Only switches that help are blamed, or turn red.** A mask is blamed on those of them that give it
+  its value. The verdict still quotes the whole mask, as in "(C and A) is true in both cases".
+- **A mask with no such switch isn't blamed,** and its nesting is left alone.
+- **If that leaves no mask,** and the condition didn't cancel itself out, all the switches that help
+  are blamed. The verdict says how they stand, and no gate turns red. That miss lists no nesting, and
+  takes no passes away. It still costs the first try.
+- **Nothing helps a condition that has no pair,** so its masks are blamed on all the switches that
+  give them their values.
+
+The rule has limits. A red switch may help only along with others, and those needn't be red. So you
+can flip it and miss again, at another mask or by cancelling out. Where several are red, one may be
+enough, and flipping them all may be too much. A switch that helps stays unmarked if it's in none of
+the masks that are blamed, or if you only have to flip it to stop the condition cancelling out.
 
 ### Trimming a finished set
 

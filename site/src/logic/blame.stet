@@ -1,15 +1,16 @@
 // What a miss is put down to. The verdict, the red switches, a review and the list all go by this.
-import ./cases { Case, Condition }
-import ./masking { Meeting, causes, masks }
-import ./pairs { Pair, isolates, misses }
+import ./cases { Case, Condition, all_cases, conditions, max_conditions }
+import ./masking { Meeting, cancels_out, causes, masks }
+import ./pairs { Pair, isolates, judge, misses }
 import ./rule { Rule }
 
-// What stopped the change first, with the switches that are named for it.
-pub type Stop = mask(Meeting, List<Condition>) | cancelled
+// What stopped the change first, with the switches that are named for it. It's put down to
+// `switches` alone when it didn't cancel itself out, and no mask has a switch that helps.
+pub type Stop = mask(Meeting, List<Condition>) | cancelled | switches(List<Condition>)
 
 pub fn Stop.named(self) -> List<Condition> {
   match self {
-    :mask(_, switches) => switches
+    :mask(_, switches) | :switches(switches) => switches
     :cancelled => []
   }
 }
@@ -55,11 +56,33 @@ pub fn blame(rule: Rule, pair: Pair, condition: Condition) -> Blame {
 
   claim every switch in result.stop.named() { result.culprits.has(switch) }
 
-  found = masks(rule, pair, condition)
-  stop: Stop = match found.first() {
-    some(mask) => :mask(mask, causes(mask.other, pair.first))
+  helping = helping_switches(rule, pair, condition)
+  blamed = masks(rule, pair, condition).filter(it => not at_fault(it, pair, helping).is_empty())
+  if blamed.is_empty() and not helping.is_empty() and not cancels_out(rule, pair) {
+    return Blame { stop: :switches(helping), masks: [], culprits: helping }
+  }
+
+  stop: Stop = match blamed.first() {
+    some(mask) => :mask(mask, at_fault(mask, pair, helping))
     none => :cancelled
   }
 
-  Blame { stop, masks: found, culprits: found.flat_map(mask => causes(mask.other, pair.first)) }
+  Blame { stop, masks: blamed, culprits: blamed.flat_map(mask => at_fault(mask, pair, helping)) }
+}
+
+// Nothing helps a condition that has no pair, so then all that cause the mask are at fault.
+fn at_fault(mask: Meeting, pair: Pair, helping: [Condition]) -> List<Condition> {
+  causes(mask.other, pair.first).filter(cause => helping.is_empty() or helping.has(cause))
+}
+
+fn helping_switches(rule: Rule, pair: Pair, condition: Condition) -> List<Condition> {
+  claim every switch: Condition { result.has(switch) == helps(rule, pair, condition, switch) }
+
+  ways = all_cases(max_conditions)
+    .filter(flips => judge(rule, flipped_in_both(pair, flips)) == :counts(condition))
+  least = ways.filter(flips => {
+    not ways.any(fewer => fewer != flips and (fewer.switches & ~flips.switches) == 0)
+  })
+
+  conditions(max_conditions).filter(switch => least.any(flips => flips.is_on(switch)))
 }

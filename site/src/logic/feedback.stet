@@ -46,22 +46,29 @@ pub fn explain(rule: Rule, run: Run) -> Feedback {
 }
 
 fn explain_miss(rule: Rule, pair: Pair, condition: Condition) -> Feedback {
-  name = letter(condition)
+  (name, found) = (letter(condition), blame(rule, pair, condition))
   var detail = "The outcome stayed {rule.outcome(pair.first)}:"
-  found = blame(rule, pair, condition)
-  :mask(mask, named) = found.stop else {
-    detail.add(
-      " {name} is in the rule twice, and as one of its paths went true, the other went false."
-    )
-    return Feedback { tone: :masked, title: "{name} cancelled itself out", detail }
+  match found.stop {
+    :mask(mask, _) => {
+      value = mask.gate.deciding
+      detail.add(" {mask.other.bracketed()} is {value} in both cases, which holds the")
+      detail.add(" “{mask.gate.word}” at {value} whatever {name} does.")
+      for later in found.masks[1..] { detail.add(" {also_masks(later)}") }
+    }
+    :switches(named) => {
+      settings = joined(named.map(switch => "{letter(switch)} is {pair.first.is_on(switch)}"))
+      detail.add(" {settings} in both cases, and as long as that’s so,")
+      detail.add(" {name} can’t change the outcome.")
+    }
+    :cancelled => {
+      detail.add(
+        " {name} is in the rule twice, and as one of its paths went true, the other went false."
+      )
+      return Feedback { tone: :masked, title: "{name} cancelled itself out", detail }
+    }
   }
 
-  value = mask.gate.deciding
-  detail.add(" {mask.other.bracketed()} is {value} in both cases, which holds the")
-  detail.add(" “{mask.gate.word}” at {value} whatever {name} does.")
-  for later in found.masks[1..] { detail.add(" {also_masks(later)}") }
-
-  Feedback { tone: :masked, title: "{listed(named)} masked {name}", detail }
+  Feedback { tone: :masked, title: "{listed(found.stop.named())} masked {name}", detail }
 }
 
 fn also_masks(mask: Meeting) -> Text {

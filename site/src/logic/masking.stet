@@ -99,6 +99,20 @@ fn value_sent(mask: Meeting, rule: Rule, depth: Int) -> Bool {
   value
 }
 
+// Whether the change cancels itself out where its paths join. That gate is settled in both cases,
+// though no one input holds it.
+pub fn cancels_out(rule: Rule, pair: Pair) -> Bool {
+  match rule {
+    :input(_) => false
+    :negation(inner) => cancels_out(inner, pair)
+    :group(gate, inputs) => {
+      is_held = inputs.any(input => stays_at(gate.deciding, input, pair))
+      (stays_at(gate.deciding, rule, pair) and not is_held)
+        or inputs.any(input => cancels_out(input, pair))
+    }
+  }
+}
+
 fn stays_at(value: Bool, part: Rule, pair: Pair) -> Bool {
   part.outcome(pair.first) == value and part.outcome(pair.second) == value
 }

@@ -20,7 +20,7 @@ fn why_unshown(round: Round, condition: Condition) -> Text {
 
   attempt = Pair.flipping(start, condition)
   reason = match blame(round.rule, attempt, condition).stop {
-    :mask(_, named) => "{listed(named)} masked it"
+    :mask(_, named) | :switches(named) => "{listed(named)} masked it"
     :cancelled => "it cancelled itself out"
   }
 
