@@ -175,6 +175,13 @@ test "a miss that's blamed on no mask takes no passes away" {
   expect drill.watch_list == before
 }
 
+test "a miss that cancels itself out takes no passes from a mask further out" {
+  var drill = drill_with_cleared_nestings("A or (B and not ((not C and D) or C))", 2)
+  before = copy drill.watch_list
+  try_pair(edit drill, pair_of("FFTT", "FFFT"))
+  expect drill.watch_list == before
+}
+
 test "a drill that the first version saved in the middle of a handover loses nothing" {
   nesting = `{"gate":"all_of","is_negated":false,`
     + `"tested":{"is_negated":false},"masker":{"is_negated":false}}`

@@ -10,4 +10,6 @@ test "a colleague's failed pair is blamed on what stopped it" {
   expect finding_on_a("((A and B) or (A and C)) and D", "FFTF", "TFTF") == "{start} D masked it."
   expect finding_on_a("(A and B) or (not A and C)", "FTT", "TTT")
     == "{start} it cancelled itself out."
+  expect finding_on_a("((A and B) or (not A and C)) and D", "FTTF", "TTTF")
+    == "{start} it cancelled itself out."
 }

@@ -151,3 +151,15 @@ test "of a mask's switches, one that she has to leave alone isn't blamed" {
   expect tab.has_text(css(".report p"), "(C and A) is true in both cases")
   expect tab.name_of(css(".trap .pattern")) == "Inside an “or”, an “and” masks an “and”."
 }
+
+test "a change that cancels itself out isn't put down to a mask further out, which is still red" {
+  rule = "A or (B and not ((not C and D) or C))"
+  expect blame_on(rule, "FFTT", "FFFT") == ("C cancelled itself out", "B", 0)
+  expect report_on(rule, "FFTT", "FFFT")[1]
+    == "The outcome stayed false: C is in the rule twice, and as one of its paths went true, the other went false. It’s also masked at an “and”, where B is false."
+  expect blame_on(rule, "FFTF", "FFFF") == ("B masked C", "B", 1)
+}
+
+test "it's masked, and doesn't cancel out, if another input holds the gate where its paths join" {
+  expect blame_on("(A and B) or (not A and C) or D", "FTTT", "TTTT") == ("D masked A", "D", 1)
+}
