@@ -54,11 +54,8 @@ fn expected_of(round: Round, miss: Pair, condition: Condition) -> Expected {
     expected.masks.push(mask)
   }
 
-  if expected.masks.is_empty() and not paths_cancel(round.rule, miss) {
-    return Expected { named: helping, red: helping }
-  }
-
-  expected
+  if paths_cancel(round.rule, miss) { return Expected { red: expected.red, masks: expected.masks } }
+  if expected.masks.is_empty() { Expected { named: helping, red: helping } } else { expected }
 }
 
 // Each pair is taken one way round or the other.
@@ -100,7 +97,16 @@ fn check_misses(edit rng: Rng, rule: Rule) {
       ("{listed(expected.named)} masked {name}", "{listed(expected.named)} masked it")
     }
 
-    expect explain(rule, run).title == title
+    feedback = explain(rule, run)
+    expect feedback.title == title
+    for at, mask in expected.masks {
+      (part, value) = (mask.other.bracketed(), mask.other.outcome(miss.second))
+      is_first = at == 0 and expected.nesting is not none
+      expect feedback.detail.contains(
+        if is_first { ": {part} is {value} in both cases" } else { "where {part} is {value}." }
+      )
+    }
+
     if not round.is_open(condition) { continue }
     expect drill.watch_list.traps.first()?.nesting == expected.nesting
     expect finding(Round(rule, [miss.first, miss.second]), condition).ends_with(", but {reason}.")
