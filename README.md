@@ -58,6 +58,10 @@ smaller part of those flips would. Verdicts and reviews go by the same rules.
   takes no passes away. It still costs the first try.
 - **Nothing helps a condition that has no pair,** so its masks are blamed on all the switches that
   give them their values.
+- **A condition cancels itself out** when one path goes true and the other false where they join, and
+  no other input holds that gate. That's then the verdict, even for a condition with no pair, and no
+  nesting is listed or loses passes. A mask further out still turns red, and the verdict mentions it.
+  A review names only what stopped the change first.
 
 The rule has limits. A red switch may help only along with others, and those needn't be red. So you
 can flip it and miss again, at another mask or by cancelling out. Where several are red, one may be

@@ -58,16 +58,18 @@ pub fn blame(rule: Rule, pair: Pair, condition: Condition) -> Blame {
 
   helping = helping_switches(rule, pair, condition)
   blamed = masks(rule, pair, condition).filter(it => not at_fault(it, pair, helping).is_empty())
-  if blamed.is_empty() and not helping.is_empty() and not cancels_out(rule, pair) {
-    return Blame { stop: :switches(helping), masks: [], culprits: helping }
+  culprits = blamed.flat_map(mask => at_fault(mask, pair, helping))
+  if not cancels_out(rule, pair) {
+    if blamed.first() is some(mask) {
+      return Blame { stop: :mask(mask, at_fault(mask, pair, helping)), masks: blamed, culprits }
+    }
+
+    if not helping.is_empty() {
+      return Blame { stop: :switches(helping), masks: [], culprits: helping }
+    }
   }
 
-  stop: Stop = match blamed.first() {
-    some(mask) => :mask(mask, at_fault(mask, pair, helping))
-    none => :cancelled
-  }
-
-  Blame { stop, masks: blamed, culprits: blamed.flat_map(mask => at_fault(mask, pair, helping)) }
+  Blame { stop: :cancelled, masks: blamed, culprits }
 }
 
 // Nothing helps a condition that has no pair, so then all that cause the mask are at fault.

@@ -64,6 +64,7 @@ fn explain_miss(rule: Rule, pair: Pair, condition: Condition) -> Feedback {
       detail.add(
         " {name} is in the rule twice, and as one of its paths went true, the other went false."
       )
+      for mask in found.masks { detail.add(" {also_masks(mask)}") }
       return Feedback { tone: :masked, title: "{name} cancelled itself out", detail }
     }
   }
