@@ -407,24 +407,35 @@ test "a swap leaves a row that another condition needs, and doesn't name it" {
   expect rows_of(tab, ".test-set") == ["2TTFTB", "3TFFFBC", "4TFTTC", "5FTTFA", "6TTTTA"]
 }
 
-test "a swap says so if every marked row is a colleague's" {
+test "there's no swap if every marked row is a colleague's" {
   tab = open_on("A and (B or C)", inherited: ["FTT", "TTT"])
   for label in ["B has no pair", "Check my review", "Fill the gaps"] { tab.click(label) }
   run_pairs(tab, [("TFF", "TTF"), ("TFF", "TFT"), ("FTF", "TTF")])
-  tab.click(use_only_for_a)
-  expect row_numbers(tab) == "1 2 3 4 5 6"
-  expect drop_messages(tab)
-    == ["No rows were dropped, since each is a colleague’s, or needed for another condition."]
+  expect row_numbers(tab) == "1 2 3 4 5 6" and tab.count(css(".swap")) == 0
 }
 
 // Rows 1 and 2 are the other pair for A. C needs the one, and B the other.
-test "a swap says so if every marked row is needed" {
+test "there's no swap if every marked row is needed" {
   tab = open_on("(A and B) or (C and D)")
   run_pairs(tab, [("FTFT", "TTFT"), ("TFFT", "TTFT"), ("FTFT", "FTTT"), ("FTTF", "FTTT")])
   run_pair(tab, "FTFF", "TTFF")
+  expect row_numbers(tab) == "1 2 3 4 5 6 7" and tab.count(css(".swap")) == 0
+  run_pair(tab, "FTFT", "TTFT")
   tab.click(use_only_for_a)
-  expect row_numbers(tab) == "1 2 3 4 5 6 7"
-  expect drop_messages(tab) == ["No rows were dropped, since each is needed for another condition."]
+  expect drop_messages(tab) == ["Dropped rows 6 and 7."]
+}
+
+test "the swap's button goes after a press, even if marked rows had to stay" {
+  tab = open_on("(A or B) and (C or D)")
+  run_pairs(tab, [("FFFT", "TFFT"), ("FFFT", "FTFT"), ("TFFF", "TFTF"), ("TTFF", "TTFT")])
+  run_pair(tab, "FTFF", "FTFT")
+  tab.click("Use only this pair for D")
+  for _ in 0..2 {
+    expect drop_messages(tab) == ["Dropped rows 6 and 7."] and tab.count(css(".swap")) == 0
+    expect rows_of(tab, ".test-set")
+      == ["1FFFTFAB", "2TFFTTAD", "3FTFTTBD", "4TFFFFCD", "5TFTFTC", "8FTFFFD"]
+    tab.reload()
+  }
 }
 
 test "a swap's message takes a refusal's place, and goes at her next drop or rerun" {
