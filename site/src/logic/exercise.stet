@@ -188,6 +188,11 @@ pub fn Exercise.use_only(edit self, pair: Pair) {
     and (pair == old @bench or Pair { first: pair.second, second: pair.first } == old @bench)
   claim is_on_offer or identical(self, old self)
 
+  // It's never offered for nothing.
+  claim if is_on_offer {
+    any case: Case { (old @round).rows.numbers.has(case) and not @round.rows.numbers.has(case) }
+  }
+
   // The set loses only rivals of the pair that she saw, and she's told of just the rows that went.
   claim every case: Case {
     (old @round).is_rival(case, pair)

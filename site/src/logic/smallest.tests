@@ -168,7 +168,8 @@ fn Model.drop(edit self, number: Int) {
   if is_complete(rest.map(row => row.0), @round.rule) { @rows = rest }
 }
 
-// The condition that the button is offered for, and the other rows that are marked with it.
+// The condition that the button is offered for, and the other rows that are marked with it. It's
+// offered only if one of those would go.
 fn Model.offer(self) -> (Condition, List<Int>)? {
   (first, second) = (@last_run.first, @last_run.second)
   cases = @rows.map(row => row.0)
@@ -182,7 +183,9 @@ fn Model.offer(self) -> (Condition, List<Int>)? {
     case != first and case != second and cases.has(pair.second) and is_valid(@round.rule, pair)
   })
 
-  if others.is_empty() { none } else { (condition, others.map(row => row.1)) }
+  var after = copy self
+  for (_, number) in others { after.drop(number) }
+  if after.rows == @rows { none } else { (condition, others.map(row => row.1)) }
 }
 
 fn Model.use_only(edit self) {
