@@ -83,11 +83,11 @@ your points, your first tries or your nestings.
   set as it stands, and every condition stays shown.
 - **"Use only this pair for A"** drops the other rows that are marked A, with one press, and likewise
   for every condition. It's offered by the verdict while the switches are as you last ran them, that
-  pair is valid for A, both of its cases are in the set, and another row is marked A. The page names
+  pair is valid for A, both of its cases are in the set, and a press would drop a row. The page names
   the rows that went, until your next run or drop. It isn't help, so it doesn't cost the lean set.
 - **That button drops no row that "Drop row" wouldn't.** It tries the marked rows from the top, and
-  leaves any that's a colleague's, or that another condition needs by then. If none can go, the
-  button is still offered, and a press says that none went.
+  leaves any that's a colleague's, or that another condition needs by then. The button goes after a
+  press, even if some marked rows had to stay.
 - **"Show a smallest set"** is offered while the set isn't lean. It picks a lean set that keeps as
   many of your rows as any does, and says what to add and to drop. It changes nothing, and stays in
   view and up to date until your set is lean. If you then add rows, it's offered again.
@@ -160,7 +160,7 @@ These gaps are shared:
 | A pair that earns a point joins the set. Once the rule is finished, any valid pair does. No other case is added. | Case 1 goes first, and rows are listed in order. | `Round.submit`, `Round.add`, `Exercise.run` |
 | No two rows share a number. | A row keeps its number, and no number is used again. That's proved of adding or removing one row, but not of a whole move. | `Rows` |
 | A finished set stays complete, and keeps the colleague's rows. A case can be dropped just when the rule is finished and that would still be so. A case is "needed for" just the conditions that would lose their last pair. | "Drop row" picks that row's case. | `Round`, `finished_set_is_complete`, `Round.drop`, `Round.needing` |
-| "Use only this pair" is offered just when the rule is finished, the bench holds your last run, that's a valid pair in the set, and another row is marked with its condition. A press for any other pair changes nothing. | Your last run is remembered. | `Exercise.swap_on_offer`, `Round.rivals_of`, `Exercise.use_only` |
+| "Use only this pair" is offered just when the rule is finished, the bench holds your last run, that's a valid pair in the set, and another row that's marked with its condition could be dropped. A press then drops at least one row, and a press for any other pair changes nothing. | Your last run is remembered. | `Exercise.swap_on_offer`, `Round.rivals_of`, `Exercise.use_only` |
 | That swap adds no case, and keeps your pair and every row that isn't marked with its condition. A marked row stays only if it's a colleague's, or the set would be incomplete without it. Just the rows that went are named. | Which of two rows goes, if only one can. The message's order, and how long it stays. | `Round.use_only`, `Exercise.use_only` |
 | The fewest cases that's named is the true fewest, counting the colleague's rows. A set is called the fewest possible just when it's lean. | | `Round.fewer_cases`, `Round.smallest_set` |
 | The smallest set is lean, and no lean set keeps more of your rows. Each case that you'd have to add is in a valid pair. Asking for it leaves your set alone. | Following the steps gets you there. When they're in view. | `Round.smallest_set`, `Round.ask_for_smallest` |

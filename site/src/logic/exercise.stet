@@ -171,14 +171,13 @@ pub fn Exercise.swap_on_offer(self) -> Condition? {
     (result == condition)
       == (@current_run() is not none
         and isolates(@round.rule, @bench, condition)
-        and any case: Case { @round.is_rival(case, @bench) })
+        and any case: Case { @round.is_rival(case, @bench) and @round.can_spare(case) })
   }
 
   run = try @current_run()
   :counts(condition) = run.verdict else return none
-  rivals = @round.rivals_of(@bench)
-  if rivals.is_empty() { return none }
-  prove @round.is_rival(rivals[0], @bench)
+  spare = try @round.rivals_of(@bench).first_where(rival => @round.can_drop(rival))
+  prove @round.is_rival(spare, @bench) and @round.can_spare(spare)
   condition
 }
 

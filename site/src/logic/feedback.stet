@@ -86,9 +86,9 @@ pub fn refusal(exercise: Exercise) -> Text? {
 // Which rows went when she chose to use only one pair.
 pub fn swap_report(exercise: Exercise) -> Text? {
   dropped = try exercise.swapped_out
-  if not dropped.is_empty() { return "Dropped {named_rows(dropped)}." }
-  whose = if exercise.round.inherited.is_empty() { "" } else { "a colleague’s, or " }
-  "No rows were dropped, since each is {whose}needed for another condition."
+
+  // An older save may hold a swap that dropped nothing.
+  if dropped.is_empty() { none } else { "Dropped {named_rows(dropped)}." }
 }
 
 // What would turn her set into a smallest one. Adding comes first, since a row can't go before the

@@ -346,6 +346,18 @@ pub fn Round.needing(self, case: Case) -> List<Condition> {
 // Whether she may try to drop the case, which she can't do to a colleague's.
 pub fn Round.offers_drop(self, case: Case) -> Bool { @is_finished() and not @inherited.has(case) }
 
+// Whether the round is finished, and the set would still do without this case.
+pub spec fn Round.can_spare(self, case: Case) -> Bool {
+  (every question in @questions { question.answer is not none }) and @accepts(@rows_without(case))
+}
+
+pub fn Round.can_drop(self, case: Case) -> Bool {
+  claim if @covers_rule { result == @can_spare(case) }
+
+  proof if @covers_rule { questions_are_enough(self, @rows_without(case)) }
+  @offers_drop(case) and @needing(case).is_empty()
+}
+
 // Takes one of her own cases out of a finished set, unless it's needed.
 pub fn Round.drop(edit self, case: Case) {
   claim @questions == old @questions
@@ -369,7 +381,7 @@ pub fn Round.drop(edit self, case: Case) {
 
   spec rest = @rows_without(case)
   proof if @covers_rule { questions_are_enough(self, rest) }
-  if not @offers_drop(case) or not @needing(case).is_empty() { return }
+  if not @can_drop(case) { return }
   prove every question in @questions { shows(rest, @rule, question.condition) }
   @rows.remove(case)
   proof more_cases_show_as_much(rest, @rows.numbers.keys(), @rule)

@@ -438,6 +438,15 @@ test "the swap's button goes after a press, even if marked rows had to stay" {
   }
 }
 
+test "an older save whose last swap dropped nothing still loads, and names no rows" {
+  tab = six_rows()
+  tab.click(use_only_for_a)
+  saved_text = tab.stored(:local, "drill") else panic("nothing was saved")
+  tab.store(:local, "drill", saved_text.replace(`"swapped_out":[1,2]`, `"swapped_out":[]`))
+  tab.reload()
+  expect row_numbers(tab) == "3 4 5 6" and drop_messages(tab).is_empty()
+}
+
 test "a swap's message takes a refusal's place, and goes at her next drop or rerun" {
   tab = six_rows()
   tab.click("Drop row 3")
