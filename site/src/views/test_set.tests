@@ -24,6 +24,18 @@ test "the set gathers the pairs that count, and lists a shared case once" {
   expect rows_of(tab, "dialog") == ["1FFFA", "2TFTAB", "3FTF", "4TTFB"]
 }
 
+test "the truth table doesn't open by itself after she has started over in another tab" {
+  tab = open_on("A and not B")
+  finish_round(tab)
+  tab.click("See every valid pair")
+  another = open_tab("/")
+  for label in ["How it works", "Start over", "Erase my progress"] { another.click(label) }
+  finish_round(tab)
+  expect tab.is_visible("C matters by itself") and not tab.is_visible(css("dialog"))
+  tab.click("See every valid pair")
+  expect tab.texts(css("dialog h2")) == [rule_on(tab).notation()]
+}
+
 test "a later answer's rows are marked with a condition that she showed earlier" {
   tab = open_on("(A or B) and (C or D)")
   run_pair(tab, "FFTF", "TFTF")
