@@ -1,4 +1,10 @@
+import json
 import test_tabs { BrowserTab, css, open_tab }
+import ./logic/drill { Drill }
+import ./logic/exercise { Exercise }
+import ./logic/helpers { rule_of }
+import ./logic/pairs { valid_pairs }
+import ./logic/round { Round }
 import ./page_helpers { finish_round, open_on, rows_of, rule_on, run_pair }
 
 with test_tabs
@@ -165,6 +171,51 @@ test "whatever is pressed on a rule that has been replaced, it only brings the t
   tab.store(:local, "drill", newer, is_heard: false)
   tab.click(handover_steps[done])
   expect tab.stored(:local, "drill") == newer and rule_on(tab).notation() == "A or B"
+}
+
+// The ways that a rule can differ from the one that `open_on("A and B")` deals. After starting
+// over, it has the same number, and may even read the same.
+type Replacement = next_number | new_drill | new_text
+
+fn save_after(replacement: Replacement, is_finished: Bool) -> Text {
+  var later = Drill(if replacement is :new_drill { 8 } else { 7 })
+  if replacement is :next_number { later.start_round(:idle) }
+  var dealt = Round(rule_of(if replacement is :new_text { "A or B" } else { "A and B" }), [])
+  if is_finished {
+    for condition in 0..2 { _ = dealt.submit(valid_pairs(dealt.rule, 2, condition)[0]) }
+  }
+
+  later.exercise = Exercise(:ignition, dealt)
+  json.encode(later)
+}
+
+test "however a rule is replaced, the truth table waits until she asks for it in the new one" {
+  tab = open_on("A and B")
+  finish_round(tab)
+  tab.click("See every valid pair")
+  expect tab.is_visible(css("dialog"))
+
+  // A tab that was asleep may hear of the new rule only once it's finished.
+  tab.store(:local, "drill", save_after(each(Replacement.all), each(false, true)))
+  finish_round(tab)
+  expect not tab.is_visible(css("dialog"))
+  tab.click("See every valid pair")
+  expect tab.texts(css("dialog h2")) == [rule_on(tab).notation()]
+}
+
+test "however a rule is replaced, the new one takes the focus" {
+  tab = open_on("A and B")
+  tab.click("A in case 2")
+  tab.store(:local, "drill", save_after(each(Replacement.all), false))
+  expect tab.is_focused(css(`[aria-label="The rule"]`))
+}
+
+test "however a rule is replaced, a move that was meant for the old one isn't made in it" {
+  tab = open_on("A and B")
+  newer = save_after(each(Replacement.all), false)
+  tab.store(:local, "drill", newer, is_heard: false)
+  tab.click("Hint")
+  expect tab.stored(:local, "drill") == newer
 }
 
 test "random use never breaks the page" {
