@@ -102,7 +102,8 @@ your points, your first tries or your nestings.
 The ⓘ button lists the keys and lets you start over. Progress is kept in the browser. Tabs share one
 drill. If a tab is still showing a rule that another has left, a move there only brings it up to
 date. So does "Use only this pair", if the pair that the tab shows is no longer on offer. It's still
-the same pair if its cases have changed places.
+the same pair if its cases have changed places. After starting over, rule 1 is a new rule, even if it
+reads the same. The truth table closes with its rule, and opens only when you ask for it in the next.
 
 A save that can't be read gives way to a new drill, and the page says so until your first move. The
 old text then stays in the browser under "drill.unread", but the page can't bring it back.

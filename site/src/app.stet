@@ -42,7 +42,7 @@ view Page() {
     <aside>
       if session.drill.points == 0 and session.drill.round_number == 1 { <Welcome/> }
       if session.drill.is_course_complete() { <Debrief/> }
-      if session.exercise.phase is :testing { <TestSet key={session.drill.round_number}/> }
+      if session.exercise.phase is :testing { <TestSet key={session.rule_in_hand}/> }
       <Traps/>
     </aside>
     <dialog.ConfirmDialog/>

@@ -17,7 +17,7 @@ pub var has_lost_save: Bool = @saved.is_unreadable
 pub live drill = @saved.value
 pub live exercise = @drill.exercise
 pub live round = @exercise.round
-pub live rule_in_hand = (@drill.round_number, @round.rule)
+pub live rule_in_hand = @drill.rule_key()
 pub live author = colleague_in(@drill.round_number)
 pub live fewer_cases = @round.fewer_cases()
 pub live current_run = @exercise.current_run()
@@ -33,10 +33,8 @@ fn new_seed() -> u32 { u32(Random.below(1 << 32)) }
 // meant for the old one, so it only brings the tab up to date.
 fn play(move: pure fn(edit Drill)) {
   @has_lost_save = false
-  (number, rule) = copy @rule_in_hand
-  @saved.change(it => if it.round_number == number and it.exercise.round.rule == rule {
-    move(edit it)
-  })
+  shown = copy @rule_in_hand
+  @saved.change(it => if it.rule_key() == shown { move(edit it) })
 }
 
 pub fn flip(condition: Condition, which: Switched) {

@@ -203,6 +203,16 @@ test "however a rule is replaced, the truth table waits until she asks for it in
   expect tab.texts(css("dialog h2")) == [rule_on(tab).notation()]
 }
 
+test "the truth table doesn't come back if its own rule is wiped and finished again" {
+  tab = open_on("A and B")
+  untouched = tab.stored(:local, "drill")
+  finish_round(tab)
+  tab.click("See every valid pair")
+  tab.store(:local, "drill", untouched)
+  finish_round(tab)
+  expect tab.is_visible("2 points") and not tab.is_visible(css("dialog"))
+}
+
 test "however a rule is replaced, the new one takes the focus" {
   tab = open_on("A and B")
   tab.click("A in case 2")

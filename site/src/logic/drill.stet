@@ -35,6 +35,10 @@ pub Drill is Json
 
 pub fn Drill.new(seed: u32) -> Drill { Drill { seed, exercise: deal(seed, 1, :idle, 0, none) } }
 
+// Tells the rule in hand from any other. The seed counts, since starting over numbers the rules
+// from 1 again, and may deal the same one.
+pub fn Drill.rule_key(self) -> Text { "{@seed} {@round_number} {@exercise.round.rule}" }
+
 pub fn Drill.finished_in(self, stage: Stage) -> Int { @finished.get(stage) else 0 }
 
 // The rule in hand has one flag, which is added to the others as she leaves, so none counts twice.

@@ -11,7 +11,7 @@ pub view RuleCard() {
   <section
     class="paper"
     aria-label="The rule"
-    key={session.drill.round_number}
+    key={session.rule_in_hand}
     tabindex="-1"
     autofocus
   >

@@ -8,7 +8,6 @@ import ../session
 import ./case_table { CaseTable }
 
 pub view TestSet() {
-  var shows_truth_table = false
   live cases = session.round.test_set()
 
   <section class="paper test-set">
@@ -54,8 +53,7 @@ pub view TestSet() {
     }
     if session.round.is_finished() {
       <Trimming/>
-      <button on.click={@shows_truth_table = true}>"See every valid pair"</button>
-      if @shows_truth_table { <TruthTable on.close={@shows_truth_table = false}/> }
+      <EveryPair/>
     }
   </section>
 }
@@ -89,6 +87,14 @@ view Trimming() {
       </div>
     }
   </div>
+}
+
+// It's drawn only for a finished rule, so her asking for the table is forgotten along with that.
+view EveryPair() {
+  var is_open = false
+
+  <button on.click={@is_open = true}>"See every valid pair"</button>
+  if @is_open { <TruthTable on.close={@is_open = false}/> }
 }
 
 view TruthTable(on.close) {
