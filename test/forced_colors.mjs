@@ -12,7 +12,7 @@ const caseOf = text => ({ switches: parseInt([...text].reverse().map(it => +(it 
 function drillOn(rule, first, second) {
   const round = { rule, count: first.length, inherited: [], answers: [] };
   const bench = { first: caseOf(first), second: caseOf(second) };
-  return { seed: 7, exercise: { system: "ignition", round, phase: "testing", focus: 0, bench } };
+  return { seed: 7, finished: [["idle", 1]], exercise: { system: "ignition", round, phase: "testing", focus: 0, bench } };
 }
 
 async function run(tab) {
@@ -20,10 +20,9 @@ async function run(tab) {
   await tab.waitFor(".report strong");
 }
 
-// For each element that matches, the share of its box that it makes stand out. With `attribute` and
-// `word`, it's only what that word in the attribute adds, and an outline counts too.
-async function shares(tab, selector, attribute, word) {
-  const before = luminanceIn(await tab.screenshot());
+// For each element that matches, the area that it makes stand out, and what share of its box that
+// is. With `attribute` and `word`, it's only what that word adds, and an outline counts too.
+async function measure(tab, before, selector, attribute, word) {
   const boxes = await tab.call((selector, attribute, word) => {
     const found = [...document.querySelectorAll(selector)].filter(it => it.checkVisibility());
     const boxes = found.map(it => ({ ...it.getBoundingClientRect().toJSON(), text: it.textContent }));
@@ -45,7 +44,8 @@ async function shares(tab, selector, attribute, word) {
       }
     }
 
-    return { text: box.text.trim(), share: changed / (box.width * box.height * scale * scale) };
+    const area = changed / (scale * scale);
+    return { text: box.text.trim(), area, share: area / (box.width * box.height) };
   });
 }
 
@@ -63,22 +63,53 @@ const shapeOf = ({ share }) => share > 0.88 ? "square" : share > 0.6 ? "round" :
 async function checkMaskedMiss(tab, theme, media) {
   await tab.open(drillOn("(A and B) or not C", "TFF", "TTF"), media);
   await run(tab);
-  const mask = await shares(tab, ".formula .masking", "class", "masking");
+  const picture = luminanceIn(await tab.screenshot());
+  const mask = await measure(tab, picture, ".formula .masking", "class", "masking");
   expect(`${theme}, the mask`, textsAbove(0.05, mask), ["not C Heavy rain"]);
   for (const part of [".formula", ".switches"]) {
-    const letters = await shares(tab, `${part} .culprit .letter`);
+    const letters = await measure(tab, picture, `${part} .culprit .letter`);
     expect(`${theme}, the culprit in ${part}`, textsAbove(0.5, letters), ["C"]);
   }
 
-  const labels = await shares(tab, ".block text");
+  const labels = await measure(tab, picture, ".block text");
   expect(`${theme}, the labels`, textsAbove(0.05, labels), ["A", "B", "and", "C", "not", "or"]);
-  expect(`${theme}, the nesting`, (await shares(tab, ".trap i")).map(shapeOf), ["round", "round", "square"]);
-  expect(`${theme}, the key`, (await shares(tab, ".key i")).map(shapeOf), ["round", "square"]);
+  expect(`${theme}, the nesting`, (await measure(tab, picture, ".trap i")).map(shapeOf), ["round", "round", "square"]);
+  expect(`${theme}, the key`, (await measure(tab, picture, ".key i")).map(shapeOf), ["round", "square"]);
 }
+
+// In the usual look, each of these classes points something out by its color.
+const marks = ["culprit", "masking", "shut", "wire-holding", "wire-changed", "wire-arrived", "tested", "lit"];
+
+// Whatever the page shows, every word in the diagram can be read, and every mark and dot be seen.
+async function checkEverything(tab, where) {
+  const picture = luminanceIn(await tab.screenshot());
+  const faint = (least, found) => found.filter(it => !(it.area >= least)).map(it => `"${it.text}"`);
+  expect(`${where}, faint words`, faint(5, await measure(tab, picture, ".schematic text")), []);
+  expect(`${where}, faint dots and bars`, faint(60, await measure(tab, picture, "i, .stage:first-child .track span")), []);
+  expect(`${where}, faint stage`, faint(60, await measure(tab, picture, "[aria-current=step]", "aria-current", "step")), []);
+  for (const mark of marks) {
+    if (!await tab.call(it => document.querySelector(it) !== null, `.${mark}`)) continue;
+    expect(`${where}, faint ${mark}`, faint(60, await measure(tab, picture, `.${mark}`, "class", mark)), []);
+  }
+}
+
+// These have two masks, no mask to blame, a mask beyond a change that cancels out, and no miss.
+const benches = [
+  ["((A or B) and C) or not (D and E)", "FTTFT", "TTTFT"],
+  ["A and (B or not (C and (D or A)))", "FFTT", "TFTT"],
+  ["A or (B and not ((not C and D) or C))", "FFTT", "FFFT"],
+  ["(A or B) and not C", "FFF", "TFF"],
+];
 
 await withTab(async tab => {
   for (const theme of ["light", "dark"]) {
     const media = { "forced-colors": "active", "prefers-color-scheme": theme, "prefers-reduced-motion": "reduce" };
     await checkMaskedMiss(tab, theme, media);
+    for (const bench of benches) {
+      await tab.open(drillOn(...bench), media);
+      if (bench === benches[0]) await checkEverything(tab, `${theme}, before a run`);
+      await run(tab);
+      await checkEverything(tab, `${theme}, ${bench[0]}`);
+    }
   }
 });

@@ -93,7 +93,11 @@ function tabOf(send, address) {
     await send("Page.removeScriptToEvaluateOnNewDocument", { identifier });
   }
 
-  const screenshot = async () => Buffer.from((await send("Page.captureScreenshot")).data, "base64");
+  async function screenshot() {
+    const { data } = await send("Page.captureScreenshot", { optimizeForSpeed: true });
+    return Buffer.from(data, "base64");
+  }
+
   return { call, waitFor, open, screenshot };
 }
 
