@@ -12,7 +12,8 @@ pages are experimental, and this one has only been tried in Chromium. Its engine
 ## Using it
 
 Read the rule, set the switches for two cases, and run them. A logic diagram shows how far the
-change got. If another condition masked it, that condition and its gate turn red.
+change got. If another condition masked it, that condition and its gate turn red. In a high-contrast
+theme they're filled in instead, and the mask and its switch are ringed.
 
 - **Your misses come back.** The nesting that stopped your change goes on a list, and each new rule
   is built around one from there: one that hasn't come back yet, or else the one that came back
@@ -186,6 +187,10 @@ jump asks first, the message about a lost save, and each step of trimming. Below
 sittings are compared with a plain model of the score, the list and the remembered rules, and
 masks with a plain search of the rule and with its truth table. Trimming is compared with a plain
 model too, and the smallest set with a search of every set, for up to four conditions.
+
+test/forced_colors.mjs opens the built page with forced colors, light and dark, and checks by its
+pixels that the marks, the nestings' dots and the diagram's words stand out. Run it with
+`stet test --scripts`. It uses Chromium's stand-ins for those themes, and not Windows' own.
 
 ## The code
 

@@ -56,3 +56,9 @@ html, body { background: #edf0f3 }
 @media (prefers-reduced-motion: reduce) {
   * { animation: none !important; transition: none !important }
 }
+
+/* A high-contrast theme replaces every color, so there the tested condition is ringed, and a culprit is filled in. */
+@media (forced-colors: active) {
+  .tested .letter { outline: 2px solid; outline-offset: -2px }
+  .culprit .letter { forced-color-adjust: none; background: CanvasText; color: Canvas }
+}

@@ -12,7 +12,7 @@ const caseOf = text => ({ switches: parseInt([...text].reverse().map(it => +(it 
 function drillOn(rule, first, second) {
   const round = { rule, count: first.length, inherited: [], answers: [] };
   const bench = { first: caseOf(first), second: caseOf(second) };
-  return { seed: 7, finished: [["idle", 1]], exercise: { system: "ignition", round, phase: "testing", focus: 0, bench } };
+  return { seed: 7, finished: [["idle", 1], ["taxi", 1]], exercise: { system: "ignition", round, phase: "testing", focus: 0, bench } };
 }
 
 async function run(tab) {
@@ -21,13 +21,14 @@ async function run(tab) {
 }
 
 // For each element that matches, the area that it makes stand out, and what share of its box that
-// is. With `attribute` and `word`, it's only what that word adds, and an outline counts too.
+// is. With `attribute` and `word`, it's only what changes when that word is replaced by "false",
+// and an outline counts too.
 async function measure(tab, before, selector, attribute, word) {
   const boxes = await tab.call((selector, attribute, word) => {
     const found = [...document.querySelectorAll(selector)].filter(it => it.checkVisibility());
     const boxes = found.map(it => ({ ...it.getBoundingClientRect().toJSON(), text: it.textContent }));
     const name = attribute ?? "style", values = found.map(it => it.getAttribute(name) ?? "");
-    found.forEach((it, i) => it.setAttribute(name, word ? values[i].replace(word, "") : "visibility: hidden"));
+    found.forEach((it, i) => it.setAttribute(name, word ? values[i].replace(word, "false") : "visibility: hidden"));
     window.putBack = () => found.forEach((it, i) => it.setAttribute(name, values[i]));
     return boxes;
   }, selector, attribute, word);
@@ -85,7 +86,7 @@ async function checkEverything(tab, where) {
   const picture = luminanceIn(await tab.screenshot());
   const faint = (least, found) => found.filter(it => !(it.area >= least)).map(it => `"${it.text}"`);
   expect(`${where}, faint words`, faint(5, await measure(tab, picture, ".schematic text")), []);
-  expect(`${where}, faint dots and bars`, faint(60, await measure(tab, picture, "i, .stage:first-child .track span")), []);
+  expect(`${where}, faint dots and bars`, faint(60, await measure(tab, picture, "i, .stage:nth-child(-n+2) .track span")), []);
   expect(`${where}, faint stage`, faint(60, await measure(tab, picture, "[aria-current=step]", "aria-current", "step")), []);
   for (const mark of marks) {
     if (!await tab.call(it => document.querySelector(it) !== null, `.${mark}`)) continue;

@@ -49,3 +49,7 @@ h3 { margin: 0; font-size: 1.15rem }
   .bench { padding: 1rem 0.6rem }
   .rig { grid-template-columns: minmax(0, 500px); justify-content: center }
 }
+
+@media (forced-colors: active) {
+  .question[aria-pressed="true"] { border-color: Highlight; color: HighlightText }
+}

@@ -20,3 +20,9 @@
   .stage { padding-inline: 0.3rem; font-size: 0.75rem }
   .stage small { display: none }
 }
+
+@media (forced-colors: active) {
+  .track span { background: CanvasText }
+  .stage[aria-current="step"] { background: Highlight; color: HighlightText }
+  .stage[aria-current="step"] .track span { background: HighlightText }
+}

@@ -49,3 +49,7 @@
   .term { width: auto; padding: 1px }
   .term small { display: none }
 }
+
+@media (forced-colors: active) {
+  .masking { outline: 3px solid }
+}

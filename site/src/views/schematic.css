@@ -33,3 +33,15 @@ text { fill: currentColor; font: 700 12px var(--mono); text-anchor: middle; domi
 @media (max-width: 520px) {
   .wire text, .block text { font-size: 15px }
 }
+
+/* A high-contrast theme leaves a drawing's colors alone, so this redraws it in the theme's two. */
+@media (forced-colors: active) {
+  .wire, .block, .lamp { color: CanvasText; filter: none }
+  .wire-changed line, .wire-arrived line, .wire-holding line { stroke-width: 5 }
+  .wire .pulse { stroke: Canvas }
+  .block rect, .lamps rect, .lamps > rect { fill: Canvas; stroke: CanvasText; filter: none }
+  .caption { fill: CanvasText }
+  .tested rect { stroke-width: 4 }
+  .culprit, .shut, .lit { color: Canvas }
+  .culprit rect, .shut rect, .lit rect { fill: CanvasText }
+}

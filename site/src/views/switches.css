@@ -51,3 +51,9 @@
 
 .both { display: grid; place-items: center; width: 32px; height: 32px; border-radius: 8px; color: var(--muted-foreground) }
 .both:hover { background: #ffffff1f; color: white }
+
+/* A high-contrast theme would draw each row's transparent border, and drown the culprit's ring. */
+@media (forced-colors: active) {
+  .switch-row { border-color: Canvas }
+  .switch-row.culprit { outline: 3px solid; outline-offset: -3px }
+}

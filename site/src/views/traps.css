@@ -8,3 +8,7 @@ ul { display: grid; gap: 0.4rem; margin: 0; padding: 0; list-style: none }
 i { display: inline-block; width: 0.95em; height: 0.95em; border-radius: 50%; background: var(--tested); vertical-align: -0.12em }
 .masker { color: var(--masking) }
 .masker i { border-radius: 2px; background: var(--masking) }
+
+@media (forced-colors: active) {
+  i, .masker i { background: CanvasText }
+}
