@@ -189,7 +189,9 @@ pub fn Exercise.use_only(edit self, pair: Pair) {
 
   // It's never offered for nothing.
   claim if is_on_offer {
-    any case: Case { (old @round).rows.numbers.has(case) and not @round.rows.numbers.has(case) }
+    any case: Case {
+      (old @round).rows.numbers.has(case) and not @round.rows.numbers.has(case)
+    }
   }
 
   // The set loses only rivals of the pair that she saw, and she's told of just the rows that went.

@@ -62,6 +62,25 @@ pub fn masks(rule: Rule, pair: Pair, condition: Condition) -> List<Meeting> {
   held.filter(mask => is_to_blame(mask, held, rule, pair, condition))
 }
 
+// A condition that's written once can't be shown while any of its masks keeps its value.
+pub proof fn mask_must_be_lifted(
+  rule: Rule,
+  miss: Pair,
+  condition: Condition,
+  mask: Meeting,
+  valid: Pair,
+) {
+  require times_written(rule, condition) == 1, masks(rule, miss, condition).has(mask)
+  require isolates(rule, valid, condition)
+
+  claim is_true(mask.other, valid.first) != is_true(mask.other, miss.first)
+
+  prove meetings(rule, condition).has(mask)
+  prove not holds_gate(mask, valid)
+
+  only_its_conditions_matter(mask.other, valid.first, valid.second)
+}
+
 // A repeated condition needs only one of its two paths, and opening both may make it cancel out. So
 // what happens at the gate where they join decides whether a mask on one of them is a fault.
 fn is_to_blame(
@@ -102,14 +121,53 @@ fn value_sent(mask: Meeting, rule: Rule, depth: Int) -> Bool {
 // Whether the change cancels itself out where its paths join. That gate is settled in both cases,
 // though no one input holds it.
 pub fn cancels_out(rule: Rule, pair: Pair) -> Bool {
+  // It takes two paths.
+  claim every condition: Condition {
+    if result and differs_only_in(pair, condition) { times_written(rule, condition) > 1 }
+  }
+
   match rule {
     :input(_) => false
     :negation(inner) => cancels_out(inner, pair)
     :group(gate, inputs) => {
-      is_held = inputs.any(input => stays_at(gate.deciding, input, pair))
-      (stays_at(gate.deciding, rule, pair) and not is_held)
+      prove every condition: Condition {
+        if differs_only_in(pair, condition)
+            and times_written(rule, condition) <= 1
+            and stays_at(gate.deciding, rule, pair) {
+          any input in inputs { stays_at(gate.deciding, input, pair) }
+        }
+      } by {
+        one_path_cannot_cancel(gate, inputs, pair, condition)
+      }
+
+      has_holder = inputs.any(input => stays_at(gate.deciding, input, pair))
+      (stays_at(gate.deciding, rule, pair) and not has_holder)
         or inputs.any(input => cancels_out(input, pair))
     }
+  }
+}
+
+proof fn one_path_cannot_cancel(gate: Gate, parts: List<Rule>, pair: Pair, condition: Condition) {
+  require differs_only_in(pair, condition), times_written(:group(gate, parts), condition) <= 1
+  require is_true(:group(gate, parts), pair.first) == gate.deciding
+  require is_true(:group(gate, parts), pair.second) == gate.deciding
+
+  claim any part in parts {
+    is_true(part, pair.first) == gate.deciding and is_true(part, pair.second) == gate.deciding
+  }
+
+  one_input_decides(gate, parts, pair.first)
+  one_input_decides(gate, parts, pair.second)
+  prove every part in parts {
+    if times_written(part, condition) == 0 {
+      is_true(part, pair.first) == is_true(part, pair.second)
+    }
+  } by {
+    only_its_conditions_matter(part, pair.first, pair.second)
+  }
+
+  if parts.find_where(part => times_written(part, condition) > 0) is some(at) {
+    prove every i, part in parts { i == at or times_written(part, condition) == 0 }
   }
 }
 

@@ -353,9 +353,15 @@ pub spec fn Round.can_spare(self, case: Case) -> Bool {
 
 pub fn Round.can_drop(self, case: Case) -> Bool {
   claim if @covers_rule { result == @can_spare(case) }
+  claim if result {
+    every question in @questions { shows(@rows_without(case), @rule, question.condition) }
+  }
 
-  proof if @covers_rule { questions_are_enough(self, @rows_without(case)) }
-  @offers_drop(case) and @needing(case).is_empty()
+  spec rest = @rows_without(case)
+  proof if @covers_rule { questions_are_enough(self, rest) }
+  if not @offers_drop(case) or not @needing(case).is_empty() { return false }
+  prove every question in @questions { shows(rest, @rule, question.condition) }
+  true
 }
 
 // Takes one of her own cases out of a finished set, unless it's needed.
@@ -442,6 +448,15 @@ pub fn Round.use_only(edit self, pair: Pair) -> List<Int> {
     }
   }
 
+  // If any rival can be spared, a row goes.
+  claim if @covers_rule and any case: Case {
+    (old self).is_rival(case, pair) and (old self).can_spare(case)
+  } {
+    any case: Case {
+      (old @rows).numbers.has(case) and not @rows.numbers.has(case)
+    }
+  }
+
   // Just the rows that went are named.
   claim every number: Int {
     result.has(number) == any case: Case {
@@ -485,6 +500,16 @@ pub fn Round.use_only(edit self, pair: Pair) -> List<Int> {
     } by {
       needed_case_stays_needed(earlier, self, case)
     }
+  }
+
+  prove every case: Case {
+    if before.accepts(before.rows_without(case)) and every other: Case {
+      @rows.numbers.has(other) or not before.rows.numbers.has(other)
+    } {
+      @accepts(@rows_without(case))
+    }
+  } by {
+    needed_case_stays_needed(self, before, case)
   }
 
   before.rows.missing_from(@rows)

@@ -8,13 +8,7 @@ pub view RuleCard() {
   live system = session.exercise.system
 
   // Each new rule takes the focus, which also scrolls a phone back up to it.
-  <section
-    class="paper"
-    aria-label="The rule"
-    key={session.rule_in_hand}
-    tabindex="-1"
-    autofocus
-  >
+  <section class="paper" aria-label="The rule" key={session.rule_in_hand} tabindex="-1" autofocus>
     <header>
       <hgroup>
         <p class="eyebrow">"Rule {session.drill.round_number} · {@system.title}"</p>
