@@ -1,6 +1,6 @@
 // Which switches would help her to turn a miss into a valid pair.
 import ./cases { Case, Condition, all_cases, conditions, max_conditions }
-import ./pairs { Pair, differs_only_in, isolates, judge, misses }
+import ./pairs { Pair, isolates, judge, misses }
 import ./rule { Rule }
 
 // A set of flips is written as a case, in which the switches to flip are on.
@@ -46,9 +46,8 @@ pub spec fn helps(rule: Rule, pair: Pair, condition: Condition, switch: Conditio
 fn ways_to_mend(rule: Rule, pair: Pair, condition: Condition) -> List<Case> {
   claim every flips: Case { result.has(flips) == mends(rule, pair, condition, flips) }
 
-  table = all_cases(max_conditions)
-  prove every flips: Case { table.has(flips) } by { prove table.get(flips.switches) == flips }
-  table.filter(flips => judge(rule, flipped_in_both(pair, flips)) == :counts(condition))
+  all_cases(max_conditions)
+    .filter(flips => judge(rule, flipped_in_both(pair, flips)) == :counts(condition))
 }
 
 pub fn helping_switches(rule: Rule, pair: Pair, condition: Condition) -> List<Condition> {
@@ -65,18 +64,6 @@ pub fn helping_switches(rule: Rule, pair: Pair, condition: Condition) -> List<Co
   least = ways.filter(flips => not ways.any(fewer => is_smaller_part(fewer, flips)))
   prove every flips: Case { least.has(flips) == just_mends(rule, pair, condition, flips) }
   conditions(max_conditions).filter(switch => least.any(flips => flips.is_on(switch)))
-}
-
-proof fn some_switch_is_on(flips: Case) {
-  claim flips == Case {} or conditions(max_conditions).any(switch => flips.is_on(switch))
-
-  prove flips.switches == 0
-    or flips.is_on(0)
-    or flips.is_on(1)
-    or flips.is_on(2)
-    or flips.is_on(3)
-    or flips.is_on(4)
-    or flips.is_on(5)
 }
 
 // Flips that mend a pair can be left out, one by one, until none is spare.
@@ -127,8 +114,6 @@ pub proof fn helping_is_the_way(rule: Rule, miss: Pair, condition: Condition, va
   prove not mends(rule, miss, condition, Case {})
   prove every least: Case {
     least == Case {} or any switch: Condition { least.is_on(switch) }
-  } by {
-    some_switch_is_on(least)
   }
 
   prove every least: Case {

@@ -75,7 +75,6 @@ pub proof fn mask_must_be_lifted(
 
   claim is_true(mask.other, valid.first) != is_true(mask.other, miss.first)
 
-  prove meetings(rule, condition).has(mask)
   prove not holds_gate(mask, valid)
 
   only_its_conditions_matter(mask.other, valid.first, valid.second)
@@ -156,8 +155,6 @@ proof fn one_path_cannot_cancel(gate: Gate, parts: List<Rule>, pair: Pair, condi
     is_true(part, pair.first) == gate.deciding and is_true(part, pair.second) == gate.deciding
   }
 
-  one_input_decides(gate, parts, pair.first)
-  one_input_decides(gate, parts, pair.second)
   prove every part in parts {
     if times_written(part, condition) == 0 {
       is_true(part, pair.first) == is_true(part, pair.second)

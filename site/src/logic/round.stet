@@ -386,7 +386,6 @@ pub fn Round.drop(edit self, case: Case) {
   claim (@advice is :unasked) == (old @advice is :unasked)
 
   spec rest = @rows_without(case)
-  proof if @covers_rule { questions_are_enough(self, rest) }
   if not @can_drop(case) { return }
   prove every question in @questions { shows(rest, @rule, question.condition) }
   @rows.remove(case)
@@ -473,9 +472,6 @@ pub fn Round.use_only(edit self, pair: Pair) -> List<Int> {
   // They're listed first, since a row loses its mark when its partner goes.
   (before, rivals) = (copy self, @rivals_of(pair))
   for at, rival in rivals {
-    invariant @rule == before.rule and @count == before.count and @inherited == before.inherited
-    invariant @questions == before.questions and @covers_rule == before.covers_rule
-    invariant (@advice is :unasked) == (before.advice is :unasked)
     invariant every case: Case {
       if @rows.numbers.has(case) {
         before.rows.numbers.has(case)
@@ -495,6 +491,8 @@ pub fn Round.use_only(edit self, pair: Pair) -> List<Int> {
 
     spec earlier = self
     @drop(rival)
+
+    // A row that had to stay can't be freed by a later drop, so one press is enough.
     prove every case: Case {
       if @accepts(@rows_without(case)) { earlier.accepts(earlier.rows_without(case)) }
     } by {
@@ -502,6 +500,7 @@ pub fn Round.use_only(edit self, pair: Pair) -> List<Int> {
     }
   }
 
+  // If no row went, any that could be spared still can.
   prove every case: Case {
     if before.accepts(before.rows_without(case)) and every other: Case {
       @rows.numbers.has(other) or not before.rows.numbers.has(other)
