@@ -75,7 +75,8 @@ test "the largest rule and its test set fit a phone and a laptop" {
 }
 
 // The first two are among the longest of 20,000 that the writer drafted. In the third, a miss has
-// five masks to explain, and the last has a repeat and a condition that can't be shown.
+// five masks to explain, and the fourth has a repeat and a condition that can't be shown. In the
+// last, a change cancels itself out with three masks further out.
 test "with six conditions, the bench's buttons fit a laptop's window" {
   set_time_limit(2m)
   (rule, first, second) = each(
@@ -87,6 +88,7 @@ test "with six conditions, the bench's buttons fit a laptop's window" {
     ("not (not A or (not B and not C)) and not (D or not (not E and not G))", "FFFTTT", "FFFTTF"),
     ("not A or (not B and (not C or (not D and (not E or G))))", "FTFTFF", "FTFTFT"),
     ("not (not A and (B or not A)) or (not C and not (D or not E))", "TTTTT", "TTTTF"),
+    ("(((not A or (A and B)) and not C) or not D) and not E", "FTTFT", "TTTFT"),
   )
 
   widest = nestings_around(rule_of("not (not (A and B) and not (C and D))"), 0)[1]
