@@ -46,8 +46,11 @@ pub fn blame(rule: Rule, pair: Pair, condition: Condition) -> Blame {
   spec held = masks(rule, pair, condition)
   claim every mask in result.masks { held.has(mask) }
   claim if can_be_mended and times_written(rule, condition) == 1 {
-    result.masks == held and result.stop is :mask(first, _) and held.first() == first
+    result.masks == held and result.stop is :mask(_, _)
   }
+
+  // Only the first mask that's blamed can be what stopped the change.
+  claim if result.stop is :mask(first, _) { result.masks.first() == first }
 
   helping = helping_switches(rule, pair, condition)
   found = masks(rule, pair, condition)

@@ -42,7 +42,8 @@ pub fn meetings(rule: Rule, condition: Condition) -> List<Meeting> {
   meetings_within(rule, condition, [], false)
 }
 
-// The masks that keep this pair from counting, from the inside out.
+// The masks that keep this pair from counting, from the inside out. `blame` leaves out any that has
+// no switch that helps.
 pub fn masks(rule: Rule, pair: Pair, condition: Condition) -> List<Meeting> {
   // A pair that counts is never said to be masked.
   claim if isolates(rule, pair, condition) { result.is_empty() }
