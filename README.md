@@ -9,6 +9,8 @@ pages are experimental, and this one has only been tried in Chromium. Its engine
     stet prove
     stet release        # writes the site to site/dist
 
+The page needs a plain file host to serve site/dist. It doesn't run from a file on disk.
+
 ## Using it
 
 Read the rule, set the switches for two cases, and run them. A logic diagram shows how far the
@@ -66,8 +68,8 @@ smaller part of those flips would. Verdicts and reviews go by the same rules.
 
 The rule has limits. A red switch may help only along with others, and those needn't be red. So you
 can flip it and miss again, at another mask or by cancelling out. Where several are red, one may be
-enough, and flipping them all may be too much. A switch that helps stays unmarked if it's in none of
-the masks that are blamed, or if you only have to flip it to stop the condition cancelling out.
+enough, and flipping them all may be too much. Nor is every switch that helps marked. If a mask is
+blamed, or the condition cancelled itself out, only those that give a blamed mask its value are red.
 
 ### Trimming a finished set
 
@@ -109,6 +111,9 @@ reads the same. The truth table closes with its rule, and opens only when you as
 A save that can't be read gives way to a new drill, and the page says so until your first move. The
 old text then stays in the browser under "drill.unread", but the page can't bring it back.
 
+Going back to an older build can lose the lean sets. One from before trimming drops them from the save
+at your first move, with no warning.
+
 A hand-edited save that can be read is taken on trust, apart from the checks listed below. It can
 show a negative score, list a nesting twice, or have a rule number too large to go on from. If its
 cases differ in a switch that the rule hasn't got, valid pairs are refused until you pick another
@@ -147,9 +152,12 @@ These gaps are shared:
 
 | Proved | Only tested | Claims in site/src/logic |
 |-|-|-|
-| A pair that counts has no mask. A miss on a condition that's written once always has one. A mask settles its gate in both cases, and never contains the tested condition. | All masks are found, at the right gates, and the innermost first. Which masks are blamed for a repeated condition's miss, where REVIEWS.md has a bug. | `masks` |
-| The conditions that are blamed for a mask are in it, and you can't lift it without flipping one. | No others in it are blamed. | `causes` |
-| A masked miss on an open condition lists its first mask's nesting, with no passes, unless you've just run those cases. Nothing else lists a nesting, adds a miss or takes passes away. No nesting leaves the list. | Working out a mask's nesting, and whether you've just run the cases. | `Drill.run`, `Drill`, `WatchList.record_miss` |
+| A pair that counts has no mask. A miss on a condition that's written once always has one. A mask settles its gate in both cases, and never contains the tested condition. | All masks are found, at the right gates, and the innermost first. Which of a repeated condition's masks are in its way. | `masks` |
+| The conditions that are found to give a mask its value are in it, and you can't lift it without flipping one. | No others in it are found. Those that help are the ones that are blamed for it. | `causes` |
+| When a condition has a pair, every switch that's blamed for a miss on it helps. At least one is named, unless the miss is put down to cancelling out. | The verdict's words, the review and the red switches follow that. What's blamed when the condition has no pair. | `blame`, `helping_switches` |
+| When switches are blamed with no mask, no valid pair leaves them all as they are. | When that happens, and that they're all the switches that help. | `blame` |
+| A condition that's written once, and has a pair, never cancels itself out. All of its masks are blamed, and the first is named. | When a repeated condition cancels itself out, and which of its masks are left out. In a rule with no repeat, every switch that gives a mask its value is blamed. | `blame`, `cancels_out` |
+| A miss on an open condition that's put down to a mask lists the first blamed mask's nesting, with no passes, unless you've just run those cases. Nothing else lists a nesting, adds a miss or takes passes away. No nesting leaves the list. | Working out a mask's nesting, and whether you've just run the cases. | `Drill.run`, `Drill`, `blame`, `WatchList.record_miss` |
 | Two passes clear a nesting. It gains one just when you show a condition through it at the first try, and it has had no miss or pass in this rule. A repeated condition doesn't count. A hint or a miss costs a condition's first try. | Which nestings a condition goes through. A run with no difference, or several, costs the first try too, and nothing else does. | `Drill.run`, `Drill`, `WatchList.record_pass`, `Exercise`, `Exercise.run`, `Exercise.take_hint` |
 | While any nesting is uncleared, one of those is chosen for the next rule, in turn. | The rule really has that nesting, and asks about a condition in it. All 144 nestings are tried at each size. | `Drill.start_round`, `WatchList.deal` |
 | A new rule is never the one just before, or one that's remembered for its nesting. As you leave a rule, each nesting that had a miss or a pass there remembers it. A miss makes it forget the earlier ones. | Other moves forget no rule. Rules that read the same count as the same. Other nestings' rules are avoided. A rule grows only after 200 drafts in a row that you know. | `Drill.start_round`, `WatchList.leave_rule`, `write_new_rule`, `Drill.run` |
@@ -184,9 +192,10 @@ The page itself is **only tested**. Page tests read back the verdicts, what turn
 the tables and the score. They play the whole course, and try reloads, two tabs, a tab that's out of
 date, full, edited or older storage, a phone's width and a laptop's height. They also check when a
 jump asks first, the message about a lost save, and each step of trimming. Below the page, generated
-sittings are compared with a plain model of the score, the list and the remembered rules, and
-masks with a plain search of the rule and with its truth table. Trimming is compared with a plain
-model too, and the smallest set with a search of every set, for up to four conditions.
+sittings are compared with a plain model of the score, the list and the remembered rules, and masks
+with a plain search of the rule and with its truth table. Every miss in a drawn rule is compared
+with a plain model of what's blamed. Trimming is compared with a plain model too, and the smallest
+set with a search of every set, for up to four conditions.
 
 test/forced_colors.mjs opens the built page with forced colors, light and dark, and checks by its
 pixels that the marks, the nestings' dots and the diagram's words stand out. Run it with
