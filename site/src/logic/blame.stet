@@ -61,6 +61,9 @@ pub fn blame(rule: Rule, pair: Pair, condition: Condition) -> Blame {
   }
 
   blamed = found.filter(mask => not at_fault(mask, pair, helping).is_empty())
+
+  // Without this step, the proof about a condition that's written once needs a long search.
+  prove if can_be_mended and times_written(rule, condition) == 1 { blamed == found }
   culprits = blamed.flat_map(mask => at_fault(mask, pair, helping))
   if not cancels_out(rule, pair) {
     if blamed.first() is some(mask) {
