@@ -1,7 +1,7 @@
 import test_tabs { css, open_tab }
 import ./logic/helpers { rule_of }
 import ./logic/nesting { nestings_around }
-import ./page_helpers { finish_round, open_on, run_pair }
+import ./page_helpers { finish_round, open_on, run_pair, run_pairs }
 
 with test_tabs
 
@@ -155,13 +155,10 @@ test "on a phone, a “not” stays level with its bracket" {
 test "a set that's being trimmed fits a phone and a laptop, with its buttons" {
   set_time_limit(2m)
   tab = open_on("(A and B) or (C and D) or (E and G)")
-  for (first, second) in [
+  run_pairs(tab, [
     ("FTFFFF", "TTFFFF"), ("TFTFTF", "TTTFTF"), ("FFFTFF", "FFTTFF"), ("FTTFFT", "FTTTFT"),
     ("FFFFFT", "FFFFTT"), ("TFFTTF", "TFFTTT"),
-  ] {
-    run_pair(tab, first, second)
-  }
-
+  ])
   tab.click("Show a smallest set")
   tab.click("Drop row 12")
   for width in [320, 360, 1366] {

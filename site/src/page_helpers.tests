@@ -27,6 +27,28 @@ pub fn open_saved(saved_text: Str) -> BrowserTab {
   tab
 }
 
+pub fn save_in(tab: BrowserTab) -> Text {
+  tab.stored(:local, "drill") else panic("nothing was saved")
+}
+
+// The save that a tab leaves behind, which a later tab can be made to miss.
+pub fn close_for_save(tab: BrowserTab) -> Text {
+  saved_text = save_in(tab)
+  tab.close()
+  saved_text
+}
+
+// Puts the tab out of date, as if another had written this save and it hadn't heard.
+pub fn miss_save(tab: BrowserTab, newer: Str) { tab.store(:local, "drill", newer, is_heard: false) }
+
+// Changes some of the save's text, as if by hand, and opens the page on it again.
+pub fn edit_save(tab: BrowserTab, from: Str, to: Str) {
+  saved_text = save_in(tab)
+  expect saved_text.contains(from)
+  tab.store(:local, "drill", saved_text.replace(from, to))
+  tab.reload()
+}
+
 // Moves the switches of case 1 or 2 until they read as `values`, such as "TFT".
 pub fn set_case(tab: BrowserTab, number: Int, values: Str) {
   for condition, value in values.bytes {
@@ -39,6 +61,15 @@ pub fn run_pair(tab: BrowserTab, first: Str, second: Str) {
   set_case(tab, 1, first)
   set_case(tab, 2, second)
   tab.click("Run both cases")
+}
+
+pub fn run_pairs(tab: BrowserTab, pairs: [(Str, Str)]) {
+  for (first, second) in pairs { run_pair(tab, first, second) }
+}
+
+// Starts over, by way of the help.
+pub fn erase_progress(tab: BrowserTab) {
+  for label in ["How it works", "Start over", "Erase my progress"] { tab.click(label) }
 }
 
 // The rows of a table of cases, without spaces: its number, its switches, its outcome and its

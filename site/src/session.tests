@@ -5,7 +5,10 @@ import ./logic/exercise { Exercise }
 import ./logic/helpers { rule_of }
 import ./logic/pairs { valid_pairs }
 import ./logic/round { Round }
-import ./page_helpers { finish_round, open_on, rows_of, rule_on, run_pair }
+import ./page_helpers {
+  close_for_save, edit_save, erase_progress, finish_round, miss_save, open_on, rows_of, rule_on,
+  run_pair, save_in,
+}
 
 with test_tabs
 
@@ -39,9 +42,7 @@ test "the drill goes on when nothing can be saved" {
 
 fn open_after_editing_save(new_rule: Str) -> BrowserTab {
   tab = open_on("A and B")
-  saved_text = tab.stored(:local, "drill") else panic("nothing was saved")
-  tab.store(:local, "drill", saved_text.replace("A and B", new_rule))
-  tab.reload()
+  edit_save(tab, "A and B", new_rule)
   tab
 }
 
@@ -84,7 +85,7 @@ test "a first visit and starting over don't show that message" {
   expect not open_tab("/", browser: "new").is_visible(unreadable)
   tab = open_unreadable()
   tab.set_storage_full(each(false, true))
-  for label in ["How it works", "Start over", "Erase my progress"] { tab.click(label) }
+  erase_progress(tab)
   expect not tab.is_visible(unreadable)
 }
 
@@ -118,9 +119,9 @@ test "a save whose rule no longer fits its bench gives way to a new drill, which
 }
 
 test "a tab that's out of date can't move a switch that the new rule hasn't got" {
-  newer = open_on("A or B").stored(:local, "drill")
+  newer = save_in(open_on("A or B"))
   tab = open_on("A and B and C")
-  tab.store(:local, "drill", newer, is_heard: false)
+  miss_save(tab, newer)
   tab.click("C in case 2")
   run_pair(tab, "FF", "TF")
   expect tab.texts(css(".report strong")) == ["A matters by itself"]
@@ -129,19 +130,19 @@ test "a tab that's out of date can't move a switch that the new rule hasn't got"
 test "a tab that's out of date can't copy a row of the old rule into the new rule's set" {
   newer = open_on("A and B")
   run_pair(newer, "FT", "TT")
-  saved_text = newer.stored(:local, "drill")
+  saved_text = save_in(newer)
   tab = open_on("A and B and C")
   run_pair(tab, "FTT", "TTT")
-  tab.store(:local, "drill", saved_text, is_heard: false)
+  miss_save(tab, saved_text)
   tab.click("Start from row 2")
   run_pair(tab, "TT", "TF")
   expect rows_of(tab, ".test-set") == ["1FTFA", "2TTTAB", "3TFFB"]
 }
 
 test "a tab that's out of date can't spend a first try on a rule that she hasn't seen" {
-  newer = open_on("A or B").stored(:local, "drill")
+  newer = save_in(open_on("A or B"))
   tab = open_on("A and B and C")
-  tab.store(:local, "drill", newer, is_heard: false)
+  miss_save(tab, newer)
   tab.click("Run both cases")
   run_pair(tab, "FF", "TF")
   expect tab.is_visible("1 at the first try")
@@ -164,13 +165,12 @@ test "whatever is pressed on a rule that has been replaced, it only brings the t
   set_time_limit(2m)
   done = each(0..handover_steps.size)
   other = open_after(min(done, 12), "A or B", ["FF"])
-  newer = other.stored(:local, "drill")
-  other.close()
+  newer = close_for_save(other)
 
   tab = open_after(done, "A and B", ["TT"])
-  tab.store(:local, "drill", newer, is_heard: false)
+  miss_save(tab, newer)
   tab.click(handover_steps[done])
-  expect tab.stored(:local, "drill") == newer and rule_on(tab).notation() == "A or B"
+  expect save_in(tab) == newer and rule_on(tab).notation() == "A or B"
 }
 
 // The ways that a rule can differ from the one that `open_on("A and B")` deals. After starting
@@ -205,7 +205,7 @@ test "however a rule is replaced, the truth table waits until she asks for it in
 
 test "the truth table doesn't come back if its own rule is wiped and finished again" {
   tab = open_on("A and B")
-  untouched = tab.stored(:local, "drill")
+  untouched = save_in(tab)
   finish_round(tab)
   tab.click("See every valid pair")
   tab.store(:local, "drill", untouched)
@@ -223,9 +223,9 @@ test "however a rule is replaced, the new one takes the focus" {
 test "however a rule is replaced, a move that was meant for the old one isn't made in it" {
   tab = open_on("A and B")
   newer = save_after(each(Replacement.all), false)
-  tab.store(:local, "drill", newer, is_heard: false)
+  miss_save(tab, newer)
   tab.click("Hint")
-  expect tab.stored(:local, "drill") == newer
+  expect save_in(tab) == newer
 }
 
 test "random use never breaks the page" {

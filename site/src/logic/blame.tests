@@ -3,6 +3,7 @@ import ./cases { all_cases, conditions, letter }
 import ./drill { Drill }
 import ./exercise { Exercise }
 import ./feedback { explain, listed }
+import ./helpers { run_on }
 import ./nesting { Nesting }
 import ./review { finding }
 import ./round { Round }
@@ -82,9 +83,7 @@ fn check_misses(edit rng: Rng, rule: Rule) {
   start.exercise = Exercise(:oil, round)
   for (miss, condition) in misses_in(edit rng, rule) {
     var drill = copy start
-    drill.exercise.start_from(miss.first)
-    drill.exercise.flip(condition, :second)
-    drill.run()
+    run_on(edit drill, miss)
     run = drill.exercise.current_run() else panic("it has just been run")
     found = run.blame(rule) else panic("it's a miss")
 

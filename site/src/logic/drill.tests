@@ -1,24 +1,15 @@
 import ./cases { all_cases }
-import ./helpers { pair_of, rule_of }
+import ./helpers { pair_of, rule_of, run_on }
 import ./pairs { Pair, find_pair }
 
 fn drill_on(rule: Str, seed: u32 = 1) -> Drill {
   Drill { seed, exercise: Exercise(:oil, Round(rule_of(rule), [])) }
 }
 
-fn try_pair(edit drill: Drill, pair: Pair) {
-  drill.exercise.start_from(pair.first)
-  for condition in pair.differences() { drill.exercise.flip(condition, :second) }
-  drill.run()
-}
-
 fn finish_round(edit drill: Drill) {
   round = copy drill.exercise.round
   for question in round.questions {
-    try_pair(
-      edit drill,
-      find_pair(round.rule, round.count, question.condition) else panic("no pair"),
-    )
+    run_on(edit drill, find_pair(round.rule, round.count, question.condition) else panic("no pair"))
   }
 }
 
@@ -43,7 +34,7 @@ test "the course has two rounds to a stage, and then goes on for ever" (seed: u3
 test "the nesting that fooled her is asked about in the next two rules" (seed: u32, stage: Stage) {
   set_time_limit(2m)
   var drill = drill_on("(A or B) and not C", seed: seed)
-  try_pair(edit drill, pair_of("FFT", "TFT"))
+  run_on(edit drill, pair_of("FFT", "TFT"))
   fooled_by = nestings_around(rule_of("(A or B) and not C"), 0)[1]
   finish_round(edit drill)
   expect drill.points == 3 and drill.first_tries == 2
@@ -64,7 +55,7 @@ test "the nesting that fooled her is asked about in the next two rules" (seed: u
 
 test "a nesting is cleared in two rules that differ from each other and from the one she missed" {
   var drill = drill_on("(A or B) and C", seed: u32(each(1..=20))), seen = Set<Text>()
-  try_pair(edit drill, pair_of("TFT", "TTT"))
+  run_on(edit drill, pair_of("TFT", "TTT"))
   fooled_by = nestings_around(rule_of("A or B"), 1)[0]
   for passes in 0..3 {
     expect seen.add(drill.exercise.round.rule.notation())
@@ -103,16 +94,16 @@ test "the course stays complete when a stage is played again" {
 
 test "running a pair twice counts once" {
   var drill = drill_on("A and (B or C)")
-  for _ in 0..2 { try_pair(edit drill, pair_of("FFF", "TFF")) }
-  for _ in 0..2 { try_pair(edit drill, pair_of("FTF", "TTF")) }
+  for _ in 0..2 { run_on(edit drill, pair_of("FFF", "TFF")) }
+  for _ in 0..2 { run_on(edit drill, pair_of("FTF", "TTF")) }
   expect drill.points == 1 and drill.watch_list.traps.map(trap => trap.misses) == [1]
 }
 
 test "experiments on a condition that's been shown change nothing" {
   var drill = drill_on("A and (B or C)")
-  try_pair(edit drill, pair_of("FTF", "TTF"))
-  try_pair(edit drill, pair_of("FFF", "TFF"))
-  try_pair(edit drill, pair_of("FFT", "TFT"))
+  run_on(edit drill, pair_of("FTF", "TTF"))
+  run_on(edit drill, pair_of("FFF", "TFF"))
+  run_on(edit drill, pair_of("FFT", "TFT"))
   expect drill.points == 1 and drill.watch_list.traps.is_empty()
 }
 
@@ -137,15 +128,15 @@ test "a pair is a pass only if no miss or hint on its condition came before it" 
   match slip {
     :nothing => {}
     :hint => drill.exercise.take_hint()
-    :masked => try_pair(edit drill, pair_of("FTF", "TTF"))
-    :same_cases => try_pair(edit drill, pair_of("FFF", "FFF"))
-    :several_differ => try_pair(edit drill, pair_of("FFF", "TTF"))
-    :masked_on_another => try_pair(edit drill, pair_of("FFF", "FFT"))
+    :masked => run_on(edit drill, pair_of("FTF", "TTF"))
+    :same_cases => run_on(edit drill, pair_of("FFF", "FFF"))
+    :several_differ => run_on(edit drill, pair_of("FFF", "TTF"))
+    :masked_on_another => run_on(edit drill, pair_of("FFF", "FFT"))
   }
 
   // Turning away and back doesn't give the first try back.
   drill.exercise.turn_to(1)
-  try_pair(edit drill, pair_of("FFF", "TFF"))
+  run_on(edit drill, pair_of("FFF", "TFF"))
   earned = if slip is :nothing | :masked_on_another { 1 } else { 0 }
   expect drill.watch_list.traps[0].passes == earned
   expect drill.points == 1 and drill.first_tries == earned
@@ -155,7 +146,7 @@ test "going round a nesting by a repeated condition's other path isn't a pass" {
   var drill = drill_on("(A and not B) or (A and C)")
   avoided = nestings_around(rule_of("A and not B"), 0)[0]
   drill.watch_list.record_miss(avoided, 0)
-  try_pair(edit drill, pair_of("FTT", "TTT"))
+  run_on(edit drill, pair_of("FTT", "TTT"))
   expect drill.first_tries == 1 and drill.watch_list.traps[0].passes == 0
 }
 
@@ -171,14 +162,14 @@ fn drill_with_cleared_nestings(rule: Str, condition: Condition) -> Drill {
 test "a miss that's blamed on no mask takes no passes away" {
   var drill = drill_with_cleared_nestings("A or (B and (C or not A))", 0)
   before = copy drill.watch_list
-  try_pair(edit drill, pair_of("FTT", "TTT"))
+  run_on(edit drill, pair_of("FTT", "TTT"))
   expect drill.watch_list == before
 }
 
 test "a miss that cancels itself out takes no passes from a mask further out" {
   var drill = drill_with_cleared_nestings("A or (B and not ((not C and D) or C))", 2)
   before = copy drill.watch_list
-  try_pair(edit drill, pair_of("FFTT", "FFFT"))
+  run_on(edit drill, pair_of("FFTT", "FFFT"))
   expect drill.watch_list == before
 }
 
@@ -212,7 +203,7 @@ test "a drill that the first version saved in the middle of a handover loses not
 
 test "a save from before old rules were kept still avoids the rule that it was saved in" {
   var drill = drill_on("(A or B) and C")
-  try_pair(edit drill, pair_of("TFT", "TTT"))
+  run_on(edit drill, pair_of("TFT", "TTT"))
   (before, some(after)) =
     json.encode(drill).cut_text(`,"known_rules":[]`) else panic("no such field")
   drill = json.decode<Drill>("{before}{after}")
@@ -226,7 +217,7 @@ test "a save from before old rules were kept still avoids the rule that it was s
 // In Taxi, this rule is one of four for the nesting that's dealt, and it has the other nesting too.
 test "the rule that fooled her doesn't come back for another nesting, while its size has others" {
   var drill = drill_on("(A or B) and C", seed: u32(each(1..=20)))
-  try_pair(edit drill, pair_of("TFF", "FFF"))
+  run_on(edit drill, pair_of("TFF", "FFF"))
   drill.start_round(:taxi)
   drill.watch_list.record_miss(nestings_around(rule_of("A or B"), 0)[0], drill.round_number)
   drill.start_round(:taxi)
@@ -236,10 +227,10 @@ test "the rule that fooled her doesn't come back for another nesting, while its 
 
 test "a new miss frees the rules that a nesting was known from" {
   var drill = drill_on("(A or B) and C")
-  try_pair(edit drill, pair_of("TFT", "TTT"))
+  run_on(edit drill, pair_of("TFT", "TTT"))
   drill.start_round(:idle)
   expect drill.exercise.round.rule == rule_of("A and (B or C)")
-  try_pair(edit drill, pair_of("TTF", "TTT"))
+  run_on(edit drill, pair_of("TTF", "TTT"))
   drill.start_round(:idle)
   expect drill.exercise.round.rule == rule_of("(A or B) and C")
 }
@@ -313,7 +304,7 @@ fn play(edit drill: Drill, edit model: Model, move: Move) {
         .filter(it => not open.any(question => it.differences() == [question.condition]))
         .sorted_by(it => it.differences().size)
       pair = pairs[choice % pairs.size]
-      try_pair(edit drill, pair)
+      run_on(edit drill, pair)
       if pair.differences().size != 1 { model.spoiled.add((number, drill.exercise.focus)) }
     }
     :hint(choice) => {
@@ -332,7 +323,7 @@ fn play(edit drill: Drill, edit model: Model, move: Move) {
 
       pair = pairs[row % pairs.size]
       is_rerun = drill.exercise.reported_run()?.pair == pair
-      try_pair(edit drill, pair)
+      run_on(edit drill, pair)
       if is_valid {
         model.show(number, round.rule, condition)
       } else if not is_rerun {

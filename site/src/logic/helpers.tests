@@ -1,5 +1,6 @@
-// Lets tests write rules and cases as text.
+// What the tests of the logic share.
 import ./cases { Case }
+import ./drill { Drill }
 import ./pairs { Pair }
 import ./rule { Rule }
 
@@ -18,4 +19,17 @@ pub fn case_of(text: Str) -> Case {
 
 pub fn pair_of(first: Str, second: Str) -> Pair {
   Pair { first: case_of(first), second: case_of(second) }
+}
+
+// Exactly one condition differs, and the outcome changes. It doesn't call `judge`, since the plain
+// models that use it are checks on that.
+pub fn is_valid(rule: Rule, pair: Pair) -> Bool {
+  pair.differences().size == 1 and rule.outcome(pair.first) != rule.outcome(pair.second)
+}
+
+// Sets the bench to this pair, and runs it.
+pub fn run_on(edit drill: Drill, pair: Pair) {
+  drill.exercise.start_from(pair.first)
+  for condition in pair.differences() { drill.exercise.flip(condition, :second) }
+  drill.run()
 }

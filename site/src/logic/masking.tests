@@ -1,6 +1,6 @@
 import random
 import ./cases { all_cases, conditions }
-import ./helpers { case_of, pair_of, rule_of }
+import ./helpers { case_of, is_valid, pair_of, rule_of }
 import ./nesting { Nesting }
 import ./writer { RuleSize, Style, write_rule }
 
@@ -114,10 +114,6 @@ test "a miss's masks are those that a look at every part of the rule finds" (
 
 fn pairs_for(rule: Rule, condition: Condition) -> List<Pair> {
   all_cases(rule.condition_count()).map(case => Pair.flipping(case, condition))
-}
-
-fn is_valid(rule: Rule, pair: Pair) -> Bool {
-  rule.outcome(pair.first) != rule.outcome(pair.second)
 }
 
 // The valid pairs that she can get to from a miss by flipping red switches, with no flip to spare.

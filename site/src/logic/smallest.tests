@@ -3,7 +3,7 @@ import random
 import ./cases { Condition, all_cases, conditions }
 import ./drill { Drill }
 import ./exercise { Exercise }
-import ./helpers { case_of, rule_of }
+import ./helpers { case_of, is_valid, rule_of, run_on }
 import ./round { Round }
 import ./rule { Rule }
 import ./writer { Style, write_rule }
@@ -85,16 +85,6 @@ test "six conditions that are each written once take seven cases" {
 
 test "an unfinished round names no smallest set" {
   expect Round(rule_of("A and B"), [case_of("TT")]).smallest_set() is none
-}
-
-fn run_on(edit drill: Drill, pair: Pair) {
-  drill.exercise.start_from(pair.first)
-  for condition in pair.differences() { drill.exercise.flip(condition, :second) }
-  drill.run()
-}
-
-fn is_valid(rule: Rule, pair: Pair) -> Bool {
-  pair.differences().size == 1 and rule.outcome(pair.first) != rule.outcome(pair.second)
 }
 
 test "she can reach the smallest set from any answers, and it doesn't change on the way" (

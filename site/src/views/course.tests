@@ -1,5 +1,5 @@
 import test_tabs { css, open_tab }
-import ../page_helpers { finish_round, open_on, run_pair }
+import ../page_helpers { close_for_save, finish_round, miss_save, open_on, run_pair, save_in }
 
 with test_tabs
 
@@ -43,12 +43,12 @@ const question = "Leave this rule unfinished?"
 test "a tick in a review, or a checked review, is worth asking about" {
   tab = open_on("A and (B or C)", inherited: ["FTF", "TTF"])
   tab.click("B has no pair")
-  saved_text = tab.stored(:local, "drill")
+  saved_text = save_in(tab)
   tab.click("Taxi")
   expect tab.is_visible(question)
   tab.click("Cancel")
   expect tab.is_visible("Rule 1 · Ignition") and tab.is_checked("B has no pair")
-  expect tab.stored(:local, "drill") == saved_text
+  expect save_in(tab) == saved_text
   tab.click("Check my review")
   tab.click("Taxi")
   expect tab.is_visible(question)
@@ -93,11 +93,10 @@ test "the jump is made at once after moving a switch, choosing a condition or fi
 test "a tab that hasn't heard that she began the rule in another still asks" {
   other = open_on("A and B")
   other.click("Hint")
-  begun = other.stored(:local, "drill")
-  other.close()
+  begun = close_for_save(other)
 
   tab = open_on("A and B")
-  tab.store(:local, "drill", begun, is_heard: false)
+  miss_save(tab, begun)
   tab.click("Climb")
   expect tab.is_visible(question) and tab.is_visible("Rule 1 · Ignition")
 }

@@ -1,5 +1,5 @@
 import test_tabs { css }
-import ../page_helpers { open_on, run_pair }
+import ../page_helpers { erase_progress, open_on, run_pair }
 
 with test_tabs
 
@@ -21,7 +21,7 @@ test "starting over asks first, and then forgets everything" {
   expect not tab.is_visible("Tests that isolate a condition")
   for label in ["How it works", "Start over", "Cancel", "Close"] { tab.click(label) }
   expect tab.is_visible("1 point") and tab.count(css(".trap")) == 1
-  for label in ["How it works", "Start over", "Erase my progress"] { tab.click(label) }
+  erase_progress(tab)
   tab.reload()
   expect tab.is_visible("0 points") and tab.count(css(".trap")) == 0
   expect tab.is_visible("Tests that isolate a condition")

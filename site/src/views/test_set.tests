@@ -5,7 +5,10 @@ import ../logic/exercise { Exercise }
 import ../logic/helpers { rule_of }
 import ../logic/pairs { valid_pairs }
 import ../logic/round { Round }
-import ../page_helpers { finish_round, open_on, open_saved, rows_of, rule_on, run_pair }
+import ../page_helpers {
+  close_for_save, edit_save, erase_progress, finish_round, miss_save, open_on, open_saved, rows_of,
+  rule_on, run_pair, run_pairs, save_in,
+}
 
 with test_tabs
 
@@ -29,7 +32,7 @@ test "the truth table doesn't open by itself after she has started over in anoth
   finish_round(tab)
   tab.click("See every valid pair")
   another = open_tab("/")
-  for label in ["How it works", "Start over", "Erase my progress"] { another.click(label) }
+  erase_progress(another)
   finish_round(tab)
   expect tab.is_visible("C matters by itself") and not tab.is_visible(css("dialog"))
   tab.click("See every valid pair")
@@ -103,10 +106,7 @@ test "the fewest cases are named once the rule is finished, and also by the way 
 // The ticket's first case, as far as a set of five rows.
 fn five_rows() -> BrowserTab {
   tab = open_on("A and (B or C)")
-  for (first, second) in [("FTT", "TTT"), ("TFF", "TTF"), ("TFF", "TFT")] {
-    run_pair(tab, first, second)
-  }
-
+  run_pairs(tab, [("FTT", "TTT"), ("TFF", "TTF"), ("TFF", "TFT")])
   tab
 }
 
@@ -196,13 +196,12 @@ test "a dropped case comes back under a new number, and a miss adds nothing" {
 // A tab that still shows six rows, though another has taken these steps.
 fn out_of_date_after(steps: [Text]) -> BrowserTab {
   other = six_rows()
-  older = other.stored(:local, "drill")
+  older = save_in(other)
   for label in steps { other.click(label) }
-  newer = other.stored(:local, "drill")
-  other.close()
+  newer = close_for_save(other)
 
-  tab = open_saved(older else panic("nothing was saved"))
-  tab.store(:local, "drill", newer, is_heard: false)
+  tab = open_saved(older)
+  miss_save(tab, newer)
   expect rows_of(tab, ".test-set").size == 6
   tab
 }
@@ -232,10 +231,7 @@ test "tabs share the trimming" {
 // The ticket's second case, as far as a set that's lean without trimming.
 fn lean_at_once() -> BrowserTab {
   tab = open_on("A and (B or C)")
-  for (first, second) in [("TFT", "TFF"), ("TFF", "TTF"), ("FFT", "TFT")] {
-    run_pair(tab, first, second)
-  }
-
+  run_pairs(tab, [("TFT", "TFF"), ("TFF", "TTF"), ("FFT", "TFT")])
   tab
 }
 
@@ -263,13 +259,10 @@ test "lean sets add up whatever her misses and hints, until she starts over" {
   tab.click("Next rule")
   expect tab.is_visible("1 lean set")
   expect rule_on(tab).notation() == "(A and B) or C"
-  for (first, second) in [("FTF", "TTF"), ("TFF", "TTF"), ("TFF", "TFT")] {
-    run_pair(tab, first, second)
-  }
-
+  run_pairs(tab, [("FTF", "TTF"), ("TFF", "TTF"), ("TFF", "TFT")])
   tab.click("Climb")
   expect tab.is_visible("2 lean sets")
-  for label in ["How it works", "Start over", "Erase my progress"] { tab.click(label) }
+  erase_progress(tab)
   expect tab.is_visible("0 lean sets")
 }
 
@@ -329,10 +322,6 @@ fn row_numbers(tab: BrowserTab) -> Text { tab.texts(css(".test-set .case-number"
 
 // Whatever the page says about her last drop.
 fn drop_messages(tab: BrowserTab) -> List<Text> { tab.texts(css(".trimming .alert")) }
-
-fn run_pairs(tab: BrowserTab, pairs: [(Str, Str)]) {
-  for (first, second) in pairs { run_pair(tab, first, second) }
-}
 
 test "one press swaps in a better pair, and names the rows that went until her next run" {
   tab = five_rows()
@@ -453,9 +442,7 @@ test "the swap's button goes after a press, even if marked rows had to stay" {
 test "an older save whose last swap dropped nothing still loads, and names no rows" {
   tab = six_rows()
   tab.click(use_only_for_a)
-  saved_text = tab.stored(:local, "drill") else panic("nothing was saved")
-  tab.store(:local, "drill", saved_text.replace(`"swapped_out":[1,2]`, `"swapped_out":[]`))
-  tab.reload()
+  edit_save(tab, `"swapped_out":[1,2]`, `"swapped_out":[]`)
   expect row_numbers(tab) == "3 4 5 6" and drop_messages(tab).is_empty()
 }
 
@@ -488,10 +475,10 @@ test "a swap that another tab has taken off offer only brings the tab up to date
   )
 
   tab = out_of_date_after(steps.split_text(", ").list().map(step => Text(step)))
-  saved_text = tab.stored(:local, "drill")
+  saved_text = save_in(tab)
   tab.click(use_only_for_a)
   expect row_numbers(tab) == rows and drop_messages(tab).join("") == message
-  expect tab.count(css(".swap")) == offers and tab.stored(:local, "drill") == saved_text
+  expect tab.count(css(".swap")) == offers and save_in(tab) == saved_text
 }
 
 test "a pair is still on offer if another tab has run it the other way round" {
