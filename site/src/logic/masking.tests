@@ -2,6 +2,7 @@ import random
 import ./cases { all_cases, conditions }
 import ./helpers { case_of, is_valid, pair_of, rule_of }
 import ./nesting { Nesting }
+import ./pairs { judge }
 import ./writer { RuleSize, Style, write_rule }
 
 fn maskers(rule: Str, first: Str, second: Str, condition: Condition) -> List<Rule> {
@@ -48,6 +49,24 @@ test "only the masks that keep a repeated condition from the outcome are named" 
 
 test "each input that holds a gate is a mask, from left to right" {
   expect maskers("A or B or C or D", "TFFT", "TTFT", 1) == [rule_of("A"), rule_of("D")]
+}
+
+test "a pair is said to be masked just when its outcome stays the same" (seed: Int, style: Style) {
+  set_time_limit(2m)
+  var rng = random.new(seed)
+  draft = write_rule(edit rng, style, none)
+  for condition in conditions(draft.count) {
+    for case in all_cases(draft.count) {
+      pair = Pair.flipping(case, condition)
+      is_masked = not masks(draft.rule, pair, condition).is_empty()
+      if judge(draft.rule, pair) is :counts(_) {
+        expect not is_masked
+      } else {
+        // A repeated condition may have cancelled itself out instead.
+        expect is_masked or draft.rule.repeats(condition)
+      }
+    }
+  }
 }
 
 // Every part of a rule, by its place.

@@ -1,7 +1,7 @@
 import ./cases { all_cases }
 import ./helpers { rule_of }
 import ./masking { masks }
-import ./pairs { Pair, judge }
+import ./pairs { Pair }
 
 fn written(seed: Int, style: Style, nesting: Nesting?) -> Written {
   var rng = random.new(seed)
@@ -97,23 +97,6 @@ test "a rule that's only familiar is passed over if it can be, but never makes a
   var rng = random.new(seed)
   expect write_new_rule(edit rng, style, nesting, [], familiar: [left]).rule == right
   expect write_new_rule(edit rng, style, nesting, [right], familiar: [left]).rule == left
-}
-
-test "a pair is said to be masked just when its outcome stays the same" (seed: Int, style: Style) {
-  set_time_limit(2m)
-  draft = written(seed, style, none)
-  for condition in conditions(draft.count) {
-    for case in all_cases(draft.count) {
-      pair = Pair.flipping(case, condition)
-      is_masked = not masks(draft.rule, pair, condition).is_empty()
-      if judge(draft.rule, pair) is :counts(_) {
-        expect not is_masked
-      } else {
-        // A repeated condition may have cancelled itself out instead.
-        expect is_masked or draft.rule.repeats(condition)
-      }
-    }
-  }
 }
 
 test "the easier styles keep `not` where they say" (seed: Int, count: RuleSize) {
