@@ -1,7 +1,8 @@
 import test_tabs { css, open_tab }
 import ./logic/helpers { rule_of }
 import ./logic/nesting { nestings_around }
-import ./page_helpers { finish_round, open_on, run_pair, run_pairs }
+import ./page_helpers { finish_round, open_on, run_pair }
+import ./views/trimming/trimming_helpers { twelve_rows }
 
 with test_tabs
 
@@ -62,6 +63,17 @@ test "the prompt and the hint are about the condition in hand" {
   tab.click("Hint")
   expect tab.has_text(css(".report"), "differ only in C and")
   expect tab.texts(css(".hint")) == ["In both cases, keep “A or B” true. Let only C differ."]
+}
+
+test "a repeated condition has a second row with no switches, and its hint spells out a pair" {
+  tab = open_on("(A and B) or (not A and C)")
+  rows = tab.texts(css(".switch-row .name")).map(row => row.replace(" ", ""))
+  expect rows == ["AStartselected", "BFlameoutsensed", "Aagain", "CHeavyrain"]
+  expect tab.count(css(".switch-row.repeat")) == 1
+  expect tab.count(css(".switch-row.repeat button")) == 0
+  tab.click("Hint")
+  expect tab.texts(css(".hint"))
+    == ["In both cases, keep “B” true, and “C” false. Let only A differ."]
 }
 
 test "the largest rule and its test set fit a phone and a laptop" {
@@ -154,11 +166,7 @@ test "on a phone, a “not” stays level with its bracket" {
 
 test "a set that's being trimmed fits a phone and a laptop, with its buttons" {
   set_time_limit(2m)
-  tab = open_on("(A and B) or (C and D) or (E and G)")
-  run_pairs(tab, [
-    ("FTFFFF", "TTFFFF"), ("TFTFTF", "TTTFTF"), ("FFFTFF", "FFTTFF"), ("FTTFFT", "FTTTFT"),
-    ("FFFFFT", "FFFFTT"), ("TFFTTF", "TFFTTT"),
-  ])
+  tab = twelve_rows()
   tab.click("Show a smallest set")
   tab.click("Drop row 12")
   for width in [320, 360, 1366] {

@@ -1,5 +1,5 @@
 import ./cases { all_cases }
-import ./helpers { pair_of, rule_of, run_on }
+import ./helpers { case_of, pair_of, rule_of, run_on }
 import ./pairs { Pair, find_pair }
 
 fn drill_on(rule: Str, seed: u32 = 1) -> Drill {
@@ -77,6 +77,34 @@ test "each stage's rules have what it teaches" (seed: u32) {
     finish_round(edit drill)
     drill.go_on()
   }
+}
+
+test "a seed always deals the same rules, and the same colleague's rows" {
+  var drill = Drill(7), dealt = List<Text>()
+  for _ in 0..10 {
+    round = copy drill.exercise.round
+    dealt.push(round.rule.notation())
+    if drill.round_number == 7 {
+      expect colleague.colleague_in(drill.round_number) == "Ingrid"
+      expect round.test_set() == ["TFTT", "FFTT", "TFTF", "FTTT"].map(text => case_of(text))
+    }
+
+    finish_round(edit drill)
+    drill.go_on()
+  }
+
+  expect dealt == [
+    "A or (B and C)",
+    "(A and B) or C",
+    "A and (not B or C)",
+    "(A and not B) or (C and not D)",
+    "(A and not B) or not (C and not D)",
+    "not (not (A and B) or C) and (D or E)",
+    "A or ((B or C) and not D)",
+    "not (A and B) or (not C and (D or E))",
+    "not (A and B) or (C and B)",
+    "(not (A or B) and not C) or (D and A)",
+  ]
 }
 
 test "the course stays complete when a stage is played again" {

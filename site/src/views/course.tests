@@ -1,5 +1,7 @@
 import test_tabs { css, open_tab }
-import ../page_helpers { close_for_save, finish_round, miss_save, open_on, run_pair, save_in }
+import ../page_helpers {
+  close_for_save, finish_round, miss_save, open_on, run_pair, run_pairs, save_in,
+}
 
 with test_tabs
 
@@ -88,6 +90,14 @@ test "the jump is made at once after moving a switch, choosing a condition or fi
 
   tab.click("Climb")
   expect tab.texts(css("[aria-current=step] b")) == ["Climb"] and not tab.is_visible(question)
+}
+
+test "pressing the stage that she's in asks nothing, and changes nothing" {
+  tab = open_on("A and B")
+  run_pairs(tab, [("FF", "TF"), ("TF", "FF"), ("FF", "FT")])
+  saved_text = save_in(tab)
+  tab.click("Idle")
+  expect not tab.is_visible(question) and save_in(tab) == saved_text
 }
 
 test "a tab that hasn't heard that she began the rule in another still asks" {

@@ -1,5 +1,5 @@
 import test_tabs { css }
-import ../page_helpers { erase_progress, open_on, run_pair }
+import ../page_helpers { erase_progress, open_on, run_pair, save_in }
 
 with test_tabs
 
@@ -12,6 +12,21 @@ test "a round can be played from the keyboard" {
   for pressed in ["n", "h", "shift+b", "r", "n"] { tab.press(pressed) }
   expect tab.is_visible("2 points") and tab.is_visible("1 at the first try")
   expect tab.is_visible("Rule 2 · Anti-ice")
+}
+
+test "the keys do nothing in a review until it's checked, and then n goes on to the bench" {
+  tab = open_on("A and (B or C)", inherited: ["FTF", "TTF"])
+  (screen, saved_text) = (tab.screen(), save_in(tab))
+  for pressed in ["r", "h", "a", "n"] {
+    tab.press(pressed)
+    expect tab.screen() == screen and save_in(tab) == saved_text
+  }
+
+  for label in ["B has no pair", "Check my review"] { tab.click(label) }
+  tab.press("n")
+  expect tab.is_visible("Show that B matters by itself")
+  expect tab.texts(css(".knob")) == ["F", "F", "F", "F", "F", "F"]
+  expect tab.count(css(".report strong, .hint")) == 0
 }
 
 test "starting over asks first, and then forgets everything" {

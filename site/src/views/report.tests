@@ -163,3 +163,15 @@ test "a change that cancels itself out isn't put down to a mask further out, whi
 test "it's masked, and doesn't cancel out, if another input holds the gate where its paths join" {
   expect blame_on("(A and B) or (not A and C) or D", "FTTT", "TTTT") == ("D masked A", "D", 1)
 }
+
+test "a condition with no pair can cancel itself out, and that costs the open one nothing" {
+  tab = open_on("((A and B) or (not A and B)) and C")
+  expect tab.has_text(css(".impossible"), "A can’t be shown")
+  run_pair(tab, "FTF", "TTF")
+  expect tab.texts(css(".report strong")) == ["A cancelled itself out"]
+  expect tab.has_text(css(".report p"), "It’s also masked at an “and”, where C is false.")
+  expect tab.texts(css(".switches .culprit .letter")) == ["C"] and tab.count(css(".trap")) == 0
+  expect tab.is_visible("Show that B matters by itself")
+  run_pair(tab, "FFT", "FTT")
+  expect tab.is_visible("1 point") and tab.is_visible("1 at the first try")
+}

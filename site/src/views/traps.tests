@@ -1,6 +1,6 @@
 import test_tabs { css }
 import ../logic/rule { Rule }
-import ../page_helpers { finish_round, open_on, rule_on, run_pair }
+import ../page_helpers { finish_round, open_on, rule_on, run_pair, run_pairs }
 
 with test_tabs
 
@@ -89,4 +89,12 @@ test "of two masks, the one that stopped the change is noted" {
   expect tab.name_of(css(".trap .pattern"))
     == "Inside a negated “or”, a condition masks a condition."
   expect tab.texts(css(".trap .pattern")) == ["not ( or )"]
+}
+
+test "a miss counts again with its cases swapped, and so does another at the same nesting" {
+  tab = open_on("A and B")
+  run_pairs(tab, [("FF", "TF"), ("TF", "FF")])
+  expect tab.texts(css(".trap small")) == ["2 misses · 0 of 2 clean passes"]
+  run_pair(tab, "FF", "FT")
+  expect tab.texts(css(".trap small")) == ["3 misses · 0 of 2 clean passes"]
 }

@@ -1,7 +1,7 @@
 // Adding and dropping rows in a finished set, and the fewest cases that it could have.
 import test_tabs { css }
-import ../../page_helpers { open_on, rows_of, run_pair }
-import ./trimming_helpers { drop_rows, five_rows, six_rows }
+import ../../page_helpers { open_on, rows_of, run_pair, run_pairs }
+import ./trimming_helpers { drop_messages, drop_rows, five_rows, six_rows }
 
 with test_tabs
 
@@ -48,6 +48,17 @@ test "she trims a set by adding a pair, and dropping the rows that it frees" {
   expect tab.count(css(".could-trim, .refusal")) == 0 and tab.count(css(".question.shown")) == 3
   expect tab.is_visible("3 points") and tab.is_visible("3 at the first try")
   expect tab.is_visible("1 lean set")
+}
+
+test "a refusal stays when she starts from a row, and so does the last verdict" {
+  tab = open_on("A and B and C")
+  run_pairs(tab, [("FTT", "TTT"), ("TFT", "TTT"), ("TTF", "TTT")])
+  tab.click("Drop row 2")
+  expect drop_messages(tab) == ["Row 2 is needed for A, B and C."]
+  tab.click("Start from row 1")
+  expect drop_messages(tab) == ["Row 2 is needed for A, B and C."]
+  expect tab.texts(css(".knob")) == ["F", "F", "T", "T", "T", "T"]
+  expect tab.texts(css(".report strong")) == ["Last run: C matters by itself"]
 }
 
 test "a colleague's rows always stay, and count toward the fewest" {

@@ -3,7 +3,7 @@ import test_tabs { css, open_tab }
 import ../../page_helpers {
   erase_progress, finish_round, open_on, rows_of, rule_on, run_pair, run_pairs,
 }
-import ./trimming_helpers { drop_rows, lean_at_once }
+import ./trimming_helpers { drop_rows, lean_at_once, twelve_rows }
 
 with test_tabs
 
@@ -68,6 +68,15 @@ test "a smallest set keeps the most of her rows, follows her trimming, and costs
   drop_rows(tab, [9, 10])
   expect tab.is_visible("The set is complete, with 5 cases. That's the fewest possible.")
   expect tab.is_visible("0 lean sets")
+}
+
+test "the advice for six conditions adds three cases, and drops eight rows" {
+  set_time_limit(2m)
+  tab = twelve_rows()
+  expect tab.is_visible("The set is complete, with 12 cases. It can be done in 7.")
+  tab.click("Show a smallest set")
+  expect tab.texts(css(".advice p"))
+    == ["Add FTTFTF, TFTTTF and FTTFTT.", "Drop rows 1, 2, 5, 6, 8, 9, 10 and 12."]
 }
 
 test "asking for a smallest set takes back no lean set" {

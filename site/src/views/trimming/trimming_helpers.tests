@@ -25,6 +25,16 @@ pub fn lean_at_once() -> BrowserTab {
   tab
 }
 
+// A finished set for six conditions, in which no two pairs share a case.
+pub fn twelve_rows() -> BrowserTab {
+  tab = open_on("(A and B) or (C and D) or (E and G)")
+  run_pairs(tab, [
+    ("FTFFFF", "TTFFFF"), ("TFTFTF", "TTTFTF"), ("FFFTFF", "FFTTFF"), ("FTTFFT", "FTTTFT"),
+    ("FFFFFT", "FFFFTT"), ("TFFTTF", "TFFTTT"),
+  ])
+  tab
+}
+
 pub fn drop_rows(tab: BrowserTab, numbers: [Int]) {
   for number in numbers { tab.click("Drop row {number}") }
 }
