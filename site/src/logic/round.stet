@@ -67,8 +67,10 @@ spec fn Round.accepts(self, test_set: [Case]) -> Bool {
 
 // Whether no set that the switches could make would do with fewer than `size` cases.
 spec fn Round.takes_at_least(self, size: Int) -> Bool {
-  every rival: List<Case> {
-    if @accepts(rival) and every case in rival { case.fits(@count) } { size <= rival.size }
+  every other_set: List<Case> {
+    if @accepts(other_set) and every case in other_set { case.fits(@count) } {
+      size <= other_set.size
+    }
   }
 }
 
@@ -77,9 +79,13 @@ spec fn Round.fits_bench(self) -> Bool {
   @covers_rule and every case, _ in @rows.numbers { case.fits(@count) }
 }
 
-spec fn Round.is_lean(self) -> Bool {
-  (every question in @questions { question.answer is not none })
-    and @takes_at_least(@rows.numbers.size)
+// Whether the round is finished, and no smaller set would do.
+spec fn Round.is_lean(self) -> Bool { @has_every_answer() and @takes_at_least(@rows.numbers.size) }
+
+// Whether the rule counts as lean just when it should, after a step from `earlier`. It goes on
+// counting if it did, and begins to if the set is now lean and she hasn't asked for a smallest one.
+spec fn Round.is_counted_rightly(self, earlier: Round) -> Bool {
+  @counts_as_lean == (earlier.counts_as_lean or (@advice is :unasked and @is_lean()))
 }
 
 // No Round can be made that breaks this, so it holds whatever she adds or drops.
@@ -127,11 +133,12 @@ pub fn Round.new(take rule: Rule, take inherited: List<Case>) -> Round {
     truth_table_is_enough(rule, count, condition)
   }
 
-  Round.on_first(count, rule, inherited)
+  Round.unanswered(count, rule, inherited)
 }
 
-// A round on the rule's first `count` conditions.
-fn Round.on_first(count: ConditionCount, take rule: Rule, take inherited: List<Case>) -> Round {
+// Makes a round that has its questions, and no answers yet. Only the first `count` conditions are
+// asked about, since a save gives its own count.
+fn Round.unanswered(count: ConditionCount, take rule: Rule, take inherited: List<Case>) -> Round {
   claim result.count == count and result.rule == rule and result.inherited == inherited
   claim not result.counts_as_lean
   claim every condition: Condition {
@@ -200,9 +207,7 @@ pub fn Round.submit(edit self, pair: Pair) -> Verdict {
   }
 
   // It counts as soon as her last answer makes a lean set.
-  claim if earns and @fits_bench() {
-    @counts_as_lean == (old @counts_as_lean or (@advice is :unasked and @is_lean()))
-  }
+  claim if earns and @fits_bench() { @is_counted_rightly(old self) }
 
   if @answer_with(pair) { @note_if_lean() }
   judge(@rule, pair)
@@ -222,8 +227,13 @@ pub fn Round.first_open(self) -> Condition? {
   @questions.first_where(question => question.answer is none)?.condition
 }
 
+// What "finished" means in a claim. `is_finished` is the code that works it out.
+spec fn Round.has_every_answer(self) -> Bool {
+  every question in @questions { question.answer is not none }
+}
+
 pub fn Round.is_finished(self) -> Bool {
-  claim result == every question in @questions { question.answer is not none }
+  claim result == @has_every_answer()
 
   @first_open() is none
 }
@@ -284,7 +294,7 @@ pub fn Round.offers_drop(self, case: Case) -> Bool { @is_finished() and not @inh
 
 // Whether the round is finished, and the set would still do without this case.
 pub spec fn Round.can_spare(self, case: Case) -> Bool {
-  (every question in @questions { question.answer is not none }) and @accepts(@rows_without(case))
+  @has_every_answer() and @accepts(@rows_without(case))
 }
 
 pub fn Round.can_drop(self, case: Case) -> Bool {
@@ -313,10 +323,7 @@ pub fn Round.drop(edit self, case: Case) {
     }
   }
 
-  claim if @fits_bench() {
-    @counts_as_lean == (old @counts_as_lean or (can_go and @advice is :unasked and @is_lean()))
-  }
-
+  claim if @fits_bench() and can_go { @is_counted_rightly(old self) }
   claim if @covers_rule { can_go or identical(self, old self) }
   claim @rows.numbers.size <= (old @rows).numbers.size
   claim (@advice is :unasked) == (old @advice is :unasked)
@@ -329,10 +336,10 @@ pub fn Round.drop(edit self, case: Case) {
   @note_if_lean()
 }
 
-// The ticket's rule: the round is finished, the pair is valid and in the set, and this is some
-// other row that's marked with its condition.
+// A pair's *rivals* are the rows that it could take the place of. The round is finished, the pair
+// is valid and in the set, and a rival is any other row that's marked with its condition.
 pub spec fn Round.is_rival(self, case: Case, pair: Pair) -> Bool {
-  (every question in @questions { question.answer is not none })
+  @has_every_answer()
     and @rows.numbers.has(pair.first)
     and @rows.numbers.has(pair.second)
     and @rows.numbers.has(case)
@@ -401,9 +408,7 @@ pub fn Round.use_only(edit self, pair: Pair) -> List<Int> {
 
   // It isn't help, and the rule counts as lean as it would after any drop.
   claim (@advice is :unasked) == (old @advice is :unasked)
-  claim if (old self).fits_bench() and not result.is_empty() {
-    @counts_as_lean == (old @counts_as_lean or (@advice is :unasked and @is_lean()))
-  }
+  claim if (old self).fits_bench() and not result.is_empty() { @is_counted_rightly(old self) }
 
   // They're listed first, since a row loses its mark when its partner goes.
   (before, rivals) = (copy self, @rivals_of(pair))
@@ -420,10 +425,7 @@ pub fn Round.use_only(edit self, pair: Pair) -> List<Int> {
       if @covers_rule and @rows.numbers.has(case) { not @accepts(@rows_without(case)) }
     }
 
-    invariant if before.fits_bench() {
-      identical(self, before)
-        or @counts_as_lean == (before.counts_as_lean or (@advice is :unasked and @is_lean()))
-    }
+    invariant if before.fits_bench() { identical(self, before) or @is_counted_rightly(before) }
 
     spec earlier = self
     @drop(rival)
@@ -473,11 +475,11 @@ pub fn Round.smallest_set(self) -> List<Case>? {
   }
 
   claim if result is some(smallest) {
-    smallest.size <= @rows.numbers.size and every rival: List<Case> {
-      if @accepts(rival)
-          and rival.size == smallest.size
-          and every case in rival { case.fits(@count) } {
-        @rows_among(rival) <= @rows_among(smallest)
+    smallest.size <= @rows.numbers.size and every other_set: List<Case> {
+      if @accepts(other_set)
+          and other_set.size == smallest.size
+          and every case in other_set { case.fits(@count) } {
+        @rows_among(other_set) <= @rows_among(smallest)
       }
     }
   }
@@ -492,8 +494,8 @@ pub fn Round.smallest_set(self) -> List<Case>? {
   (choices, present) = (@choices(), @test_set())
   smallest = smallest_holding(@inherited, choices, present)
   proof if @covers_rule { finished_set_is_complete(self) }
-  prove every rival: List<Case> {
-    rival.count(case => not present.has(case)) == rival.size - @rows_among(rival)
+  prove every other_set: List<Case> {
+    other_set.count(case => not present.has(case)) == other_set.size - @rows_among(other_set)
   }
 
   smallest
@@ -570,9 +572,7 @@ pub fn Round.fewer_cases(self) -> Int? {
 fn Round.note_if_lean(edit self) {
   claim identical(self, Round { ..old self, counts_as_lean: @counts_as_lean, advice: @advice })
   claim (@advice is :unasked) == (old @advice is :unasked)
-  claim if @fits_bench() {
-    @counts_as_lean == (old @counts_as_lean or (@advice is :unasked and @is_lean()))
-  }
+  claim if @fits_bench() { @is_counted_rightly(old self) }
 
   if not @is_finished() or @fewer_cases() is not none { return }
   if @advice is :unasked { @counts_as_lean = true } else { @advice = :put_away }
@@ -661,7 +661,7 @@ pub Round is StandIn {
   }
 
   fn from_stand_in(take saved: SavedRound) -> Round? {
-    var round = Round.on_first(saved.count, saved.rule, saved.inherited)
+    var round = Round.unanswered(saved.count, saved.rule, saved.inherited)
     for pair in saved.answers { _ = round.answer_with(pair) }
     rows = saved.rows else {
       round.note_if_lean()

@@ -31,8 +31,8 @@ pub fn smallest_holding(fixed: [Case], choices: [List<Pair>], present: List<Case
   }
 
   claim result.size <= present.size
-  claim every rival: List<Case> {
-    if holds(rival, fixed, choices) { not beats(rival, result, present) }
+  claim every other_set: List<Case> {
+    if holds(other_set, fixed, choices) { not beats(other_set, result, present) }
   }
 
   var best = copy present
@@ -47,25 +47,25 @@ fn improve(edit best: List<Case>, chosen: List<Case>, choices: [List<Pair>], pre
 
   claim not beats(old best, best, present)
   claim best == old best or completes(best, chosen, choices)
-  claim every rival: List<Case> {
-    if holds(rival, chosen, choices) { not beats(rival, best, present) }
+  claim every other_set: List<Case> {
+    if holds(other_set, chosen, choices) { not beats(other_set, best, present) }
   }
 
   if not is_better(chosen, best, present) {
-    prove every rival: List<Case> {
-      if holds(rival, chosen, choices) { not beats(rival, chosen, present) }
+    prove every other_set: List<Case> {
+      if holds(other_set, chosen, choices) { not beats(other_set, chosen, present) }
     } by {
-      adding_never_helps(chosen, rival, present)
+      adding_never_helps(chosen, other_set, present)
     }
 
     return
   }
 
   [pairs, ..] = choices else {
-    prove every rival: List<Case> {
-      if holds(rival, chosen, choices) { not beats(rival, chosen, present) }
+    prove every other_set: List<Case> {
+      if holds(other_set, chosen, choices) { not beats(other_set, chosen, present) }
     } by {
-      adding_never_helps(chosen, rival, present)
+      adding_never_helps(chosen, other_set, present)
     }
 
     best = copy chosen
@@ -78,10 +78,10 @@ fn improve(edit best: List<Case>, chosen: List<Case>, choices: [List<Pair>], pre
     for at, pair in pairs {
       invariant not beats(old best, best, present)
       invariant best == old best or completes(best, chosen, choices)
-      invariant every rival: List<Case> {
+      invariant every other_set: List<Case> {
         every tried in pairs[..at] {
-          if holds(rival, chosen, choices) and tried.is_in(rival) {
-            not beats(rival, best, present)
+          if holds(other_set, chosen, choices) and tried.is_in(other_set) {
+            not beats(other_set, best, present)
           }
         }
       }
