@@ -65,7 +65,8 @@ spec fn is_first_try_through(exercise: Exercise, condition: Condition, nesting: 
     and nestings_around(exercise.round.rule, condition).has(nesting)
 }
 
-// Whether the bench has a new miss on an open condition, whose first mask is at this nesting.
+// Whether the bench has a new miss on an open condition, whose first blamed mask is at this
+// nesting.
 spec fn is_fooled_by(exercise: Exercise, nesting: Nesting) -> Bool {
   exercise.current_run() is none and any condition: Condition {
     exercise.round.is_open(condition)
@@ -81,8 +82,8 @@ pub fn Drill.run(edit self) {
   spec earns = earns_point(old @exercise.round, old @exercise.bench)
   claim @points == old @points + if earns { 1 } else { 0 }
 
-  // A new miss on an open condition puts its first mask's nesting on the list. Only a repeated
-  // condition can miss without a mask.
+  // A new miss on an open condition puts its first blamed mask's nesting on the list. Only a
+  // repeated condition's miss can be put down to anything else.
   spec before = old @exercise
   spec rule = before.round.rule
   claim every condition: Condition {

@@ -42,8 +42,7 @@ pub fn meetings(rule: Rule, condition: Condition) -> List<Meeting> {
   meetings_within(rule, condition, [], false)
 }
 
-// The masks that keep this pair from counting, from the inside out. `blame` leaves out any that has
-// no switch that helps.
+// Every mask in a miss, from the inside out. Which of them are blamed is up to blame.stet.
 pub fn masks(rule: Rule, pair: Pair, condition: Condition) -> List<Meeting> {
   // A pair that counts is never said to be masked.
   claim if isolates(rule, pair, condition) { result.is_empty() }
@@ -53,14 +52,12 @@ pub fn masks(rule: Rule, pair: Pair, condition: Condition) -> List<Meeting> {
     not result.is_empty()
   }
 
-  // What's blamed really holds its gate, and a condition is never said to mask itself.
+  // A mask really holds its gate, and a condition is never said to mask itself.
   claim every mask in result { holds_gate(mask, pair) and is_about(mask, condition) }
 
   // A repeated condition may be blocked on one path, and still get through on the other.
   if rule.outcome(pair.first) != rule.outcome(pair.second) { return [] }
-  held = meetings(rule, condition).filter(meeting => meeting.blocks(pair))
-  if not rule.repeats(condition) { return held }
-  held.filter(mask => is_to_blame(mask, held, rule, pair, condition))
+  meetings(rule, condition).filter(meeting => meeting.blocks(pair))
 }
 
 // A condition that's written once can't be shown while any of its masks keeps its value.
@@ -79,43 +76,6 @@ pub proof fn mask_must_be_lifted(
   prove not holds_gate(mask, valid)
 
   only_its_conditions_matter(mask.other, valid.first, valid.second)
-}
-
-// A repeated condition needs only one of its two paths, and opening both may make it cancel out. So
-// what happens at the gate where they join decides whether a mask on one of them is a fault.
-fn is_to_blame(
-  mask: Meeting,
-  held: [Meeting],
-  rule: Rule,
-  pair: Pair,
-  condition: Condition,
-) -> Bool {
-  for depth in 0..mask.gate_place.size {
-    some(:group(join, inputs)) = rule.part_at(mask.gate_place[..depth]) else continue
-    paths = inputs.filter(input => input.uses(condition))
-    if paths.size == 1 { continue }
-
-    // If neither path brings anything to the join, she may open either.
-    if paths.all(path => stays_at(not join.deciding, path, pair)) { return true }
-
-    // Otherwise a mask does harm only by making its path hold the join, which shuts out the other.
-    // It can't do that past a mask further out that sends the other value.
-    return held
-      .filter(it => it.gate_place.size > depth and mask.gate_place.starts_with(it.gate_place))
-      .all(it => value_sent(it, rule, depth) == join.deciding)
-  }
-
-  true
-}
-
-// The value that a mask sends on to the gate at this depth, if nothing between them holds it up.
-fn value_sent(mask: Meeting, rule: Rule, depth: Int) -> Bool {
-  var value = mask.gate.deciding
-  for between in depth..mask.gate_place.size {
-    if rule.part_at(mask.gate_place[..between]) is some(:negation(_)) { value = not value }
-  }
-
-  value
 }
 
 // Whether the change cancels itself out where its paths join. That gate is settled in both cases,
@@ -169,7 +129,8 @@ proof fn one_path_cannot_cancel(gate: Gate, parts: List<Rule>, pair: Pair, condi
   }
 }
 
-fn stays_at(value: Bool, part: Rule, pair: Pair) -> Bool {
+// Whether a part of a rule has this value in both cases.
+pub fn stays_at(value: Bool, part: Rule, pair: Pair) -> Bool {
   part.outcome(pair.first) == value and part.outcome(pair.second) == value
 }
 

@@ -1,9 +1,9 @@
 import random
 import ./cases { all_cases, conditions }
-import ./helpers { case_of, is_valid, pair_of, rule_of }
+import ./helpers { case_of, pair_of, rule_of }
 import ./nesting { Nesting }
 import ./pairs { judge }
-import ./writer { RuleSize, Style, write_rule }
+import ./writer { Style, write_rule }
 
 fn maskers(rule: Str, first: Str, second: Str, condition: Condition) -> List<Rule> {
   masks(rule_of(rule), pair_of(first, second), condition).map(mask => mask.other)
@@ -33,18 +33,8 @@ test "a repeated condition isn't masked if one of its paths is open" {
   expect maskers("(A and B) or (not A and C)", "FTF", "TTF", 0).is_empty()
 }
 
-test "only the masks that keep a repeated condition from the outcome are named" {
-  // One path is open, and it's stopped beyond the join, or at it.
-  expect maskers("((A and B) or (A and C)) and D", "FFTF", "TFTF", 0) == [rule_of("D")]
-  expect maskers("(A and B) or (A and C) or D", "FFTT", "TFTT", 0) == [rule_of("D")]
-
-  // One path holds the join, and then both do.
-  expect maskers("(A and B) or not ((A or C) and D)", "FFTF", "TFTF", 0) == [rule_of("D")]
-  expect maskers("(A or B) or not (A and C)", "FTF", "TTF", 0) == [rule_of("B"), rule_of("C")]
-
-  // Either of a path's two masks would make it hold the join.
-  expect maskers("(not (A and B) or C) or (not A and D)", "FFTF", "TFTF", 0)
-    == [rule_of("B"), rule_of("C")]
+test "a mask on one of a repeated condition's paths is found, though the other may be enough" {
+  expect maskers("(A and B) or (A and C) or D", "FFTT", "TFTT", 0) == [rule_of("B"), rule_of("D")]
 }
 
 test "each input that holds a gate is a mask, from left to right" {
@@ -111,61 +101,9 @@ test "a miss's masks are those that a look at every part of the rule finds" (
       }
 
       found = masks(written.rule, pair, condition)
-      if not written.rule.repeats(condition) {
-        expect found.size == expected.size and expected.all(mask => found.has(mask))
-        expect expected.all(mask => mask.gate_place.size <= found[0].gate_place.size)
-        continue
-      }
-
-      // A repeated condition needs only one of its paths. A mask is still named if no valid pair
-      // has it, or if it's the only one in the way, and none is named only if there's none at all.
-      expect found.size == expected.count(mask => found.has(mask))
-      expect found.is_empty() == expected.is_empty()
-      valid = pairs_for(written.rule, condition).filter(it => is_valid(written.rule, it))
-      if valid.is_empty() { continue }
-      for mask in expected {
-        ways = repairs(pair, causes(mask.other, case), valid)
-        if not ways.is_empty() or valid.all(it => not mask.blocks(it)) { expect found.has(mask) }
-      }
-    }
-  }
-}
-
-fn pairs_for(rule: Rule, condition: Condition) -> List<Pair> {
-  all_cases(rule.condition_count()).map(case => Pair.flipping(case, condition))
-}
-
-// The valid pairs that she can get to from a miss by flipping red switches, with no flip to spare.
-fn repairs(miss: Pair, red: [Condition], valid: [Pair]) -> List<Pair> {
-  options = valid
-    .map(pair => (pair, Pair { first: miss.first, second: pair.first }.differences()))
-    .filter(((_, flips)) => flips.all(flip => red.has(flip)))
-
-  options
-    .filter(((_, flips)) => {
-      not options.any(((_, fewer)) => fewer.size < flips.size and fewer.all(it => flips.has(it)))
-    })
-    .map(((pair, _)) => pair)
-}
-
-test "no mask is named that she has to keep, or has no need to lift" (
-  seed: Int,
-  count: RuleSize,
-  nesting: Nesting?,
-) {
-  set_time_limit(2m)
-  var rng = random.new(seed)
-  written = write_rule(edit rng, Style { count, has_repeat: true }, nesting)
-  for condition in written.isolable() {
-    pairs = pairs_for(written.rule, condition)
-    valid = pairs.filter(pair => is_valid(written.rule, pair))
-    for miss in pairs.filter(pair => not valid.has(pair)) {
-      found = masks(written.rule, miss, condition)
-      expect found.all(mask => valid.any(pair => not mask.blocks(pair)))
-
-      // There are none if the condition cancels itself out once its masks are lifted.
-      ways = repairs(miss, found.flat_map(mask => causes(mask.other, miss.first)), valid)
-      expect ways.is_empty() or found.all(mask => ways.any(pair => not mask.blocks(pair)))
+      expect found.size == expected.size and expected.all(mask => found.has(mask))
+      if written.rule.repeats(condition) { continue }
+      expect expected.all(mask => mask.gate_place.size <= found[0].gate_place.size)
     }
   }
 }

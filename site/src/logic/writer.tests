@@ -1,3 +1,4 @@
+import ./blame { blame }
 import ./cases { all_cases }
 import ./helpers { rule_of }
 import ./masking { masks }
@@ -47,8 +48,10 @@ test "every nesting can come back, in a rule of any size" {
 
     // Some pair for a condition that will be asked about is masked by just that nesting.
     expect draft.isolable().any(condition => all_cases(draft.count).any(case => {
-      masks(draft.rule, Pair.flipping(case, condition), condition)
-        .any(mask => Nesting.at(mask) == nesting)
+      // Finding the masks is quick, and spares most pairs the slower work of blaming them.
+      pair = Pair.flipping(case, condition)
+      masks(draft.rule, pair, condition).any(mask => Nesting.at(mask) == nesting)
+        and blame(draft.rule, pair, condition).masks.any(mask => Nesting.at(mask) == nesting)
     }))
   }
 }
