@@ -1,4 +1,6 @@
 // A round as it stands on the test bench: the switches, the condition in hand and the last run.
+part exercise/saving
+
 import json { Json }
 import ./blame { Blame }
 import ./cases { Case, Condition }
@@ -20,10 +22,12 @@ pub fn Run.blame(self, rule: Rule) -> Blame? {
   if @verdict is :same_outcome(condition) { blame.blame(rule, @pair, condition) } else { none }
 }
 
+// What the page reports under the set, until her next run or drop. `tried` has the number of the
+// row that she pressed "Drop row" on, and `swapped` has those that "Use only this pair" dropped.
+pub type LastDrop = nothing | tried(Int) | swapped(List<Int>)
+
 // `returning` is the nesting that the rule was built around. `stumbled` has the conditions that can
 // no longer be shown at the first try, and `suspects` has those that were ticked in a review.
-// Until her next run or drop, `last_drop` is the row that she tried to drop, or `swapped_out` has
-// the rows that went when she chose to use only one pair.
 pub type Exercise {
   pub readonly system: System,
   pub readonly round: Round,
@@ -35,8 +39,7 @@ pub type Exercise {
   last_run: Run? = none,
   pub readonly stumbled: Set<Condition> = Set(),
   pub readonly hinted: Set<Condition> = Set(),
-  pub readonly last_drop: Int? = none,
-  pub readonly swapped_out: List<Int>? = none,
+  pub readonly last_drop: LastDrop = :nothing,
 }
   // These four are tested as a save is read, and one that breaks them gives way to a new drill.
   claim @round.covers_rule
@@ -53,8 +56,6 @@ pub type Exercise {
     (old self).has_hidden_difference() or not @has_hidden_difference()
   }
   claim every method { @round.counts_as_lean or not old @round.counts_as_lean }
-
-pub Exercise is Json
 
 // Whether the cases differ in a condition that has no switch, so that she couldn't put it right.
 spec fn Exercise.has_hidden_difference(self) -> Bool {
@@ -160,8 +161,7 @@ pub fn Exercise.take_hint(edit self) {
 // It goes by the row's number, so a tab that's out of date can't drop a case that has since been
 // dropped and added again.
 pub fn Exercise.drop_row(edit self, number: Int) {
-  @last_drop = number
-  @swapped_out = none
+  @last_drop = :tried(number)
   if @round.rows.case_in(number) is some(case) { @round.drop(case) }
 }
 
@@ -181,7 +181,8 @@ pub fn Exercise.swap_on_offer(self) -> Condition? {
   condition
 }
 
-// It's told the pair that she saw, so a tab that's out of date can't swap in another.
+// It's told the pair that she saw, so a tab that's out of date can't swap in another. The cases
+// may have changed places since, which leaves it the same pair.
 pub fn Exercise.use_only(edit self, pair: Pair) {
   spec is_on_offer = (old self).swap_on_offer() is not none
     and (pair == old @bench or Pair { first: pair.second, second: pair.first } == old @bench)
@@ -201,16 +202,15 @@ pub fn Exercise.use_only(edit self, pair: Pair) {
   }
 
   claim if is_on_offer {
-    @swapped_out is some(named) and every number: Int {
+    @last_drop is :swapped(named) and every number: Int {
       named.has(number) == any case: Case {
         (old @round).rows.numbers.get(case) == number and not @round.rows.numbers.has(case)
       }
     }
   }
 
-  if @swap_on_offer() is none or not @bench.is_in([pair.first, pair.second]) { return }
-  @last_drop = none
-  @swapped_out = @round.use_only(@bench)
+  if @swap_on_offer() is none or not pair.has_same_cases(@bench) { return }
+  @last_drop = :swapped(@round.use_only(@bench))
 }
 
 pub fn Exercise.ask_for_smallest(edit self) { @round.ask_for_smallest() }
@@ -247,8 +247,7 @@ pub fn Exercise.run(edit self) -> Run? {
 
   // She may have dropped one of these cases since she last ran them.
   @round.add(@bench)
-  @last_drop = none
-  @swapped_out = none
+  @last_drop = :nothing
   if is_rerun { return none }
 
   differences = @bench.differences()

@@ -43,6 +43,26 @@ test "a save that contradicts itself is refused" {
   expect json.try_decode<Exercise>(saved.replace(right, wrong)) is none
 }
 
+test "each part of an exercise reads back as it was saved" (
+  system: System,
+  returning: Nesting?,
+  phase: Phase,
+  suspects: Set<Condition>,
+  bench: Pair,
+) {
+  last_drop: LastDrop = each(LastDrop.nothing, LastDrop.tried(3), LastDrop.swapped([1, 2]))
+  exercise = Exercise { ..half_done(), system, returning, phase, suspects, bench, last_drop }
+  expect json.try_decode<Exercise>(json.encode(exercise)) == exercise
+}
+
+// No build has written both, so that takes an edit by hand.
+test "a save that has both kinds of message still loads, with one of them" {
+  (swapped_out, expected) = each(("[1,2]", LastDrop.swapped([1, 2])), ("[]", LastDrop.tried(3)))
+  both = `"hinted":[3],"last_drop":3,"swapped_out":` + swapped_out
+  saved = json.encode(half_done()).replace(`"hinted":[3]`, both)
+  expect json.decode<Exercise>(saved).last_drop == expected
+}
+
 test "a verdict that was saved for another rule isn't shown, and costs no point" {
   saved = json.encode(half_done()).replace("or C", "or not C")
   var exercise = json.decode<Exercise>(saved)

@@ -78,17 +78,15 @@ fn also_masks(mask: Meeting) -> Text {
 
 // Why the row that she last tried to drop is still there.
 pub fn refusal(exercise: Exercise) -> Text? {
-  number = try exercise.last_drop
+  :tried(number) = exercise.last_drop else return none
   needing = exercise.round.needing(try exercise.round.rows.case_in(number))
   if needing.is_empty() { none } else { "Row {number} is needed for {listed(needing)}." }
 }
 
 // Which rows went when she chose to use only one pair.
 pub fn swap_report(exercise: Exercise) -> Text? {
-  dropped = try exercise.swapped_out
-
-  // An older save may hold a swap that dropped nothing.
-  if dropped.is_empty() { none } else { "Dropped {named_rows(dropped)}." }
+  :swapped(dropped) = exercise.last_drop else return none
+  "Dropped {named_rows(dropped)}."
 }
 
 // What would turn her set into a smallest one. Adding comes first, since a row can't go before the

@@ -38,6 +38,11 @@ pub fn Pair.fits(self, count: ConditionCount) -> Bool { @first.fits(count) and @
 
 pub fn Pair.has(self, case: Case) -> Bool { case == @first or case == @second }
 
+// Whether the two are the same pair, either way round.
+pub fn Pair.has_same_cases(self, other: Pair) -> Bool {
+  self == other or (@first == other.second and @second == other.first)
+}
+
 pub fn Pair.is_in(self, test_set: [Case]) -> Bool { test_set.has(@first) and test_set.has(@second) }
 
 // The test set, followed by whichever of the two cases it hasn't got.

@@ -152,7 +152,8 @@ test "any trimming agrees with a plain model, and changes nothing else in the dr
     expect (now.fewer_cases() else model.rows.size) == model.fewest
     expect (now.advice is :in_view) == model.sees_advice
     expect drill.exercise.swap_on_offer() == model.offer()?.0
-    expect drill.exercise.swapped_out == model.swapped_out
+    swapped_out = if drill.exercise.last_drop is :swapped(numbers) { some(numbers) } else { none }
+    expect swapped_out == model.swapped_out
     expect drill.lean_sets() == Int(model.is_counted) and now.questions == round.questions
     expect drill.points == before.points and drill.first_tries == before.first_tries
     expect drill.watch_list == before.watch_list and drill.finished == before.finished
