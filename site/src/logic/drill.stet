@@ -65,55 +65,57 @@ spec fn is_first_try_through(exercise: Exercise, condition: Condition, nesting: 
     and nestings_around(exercise.round.rule, condition).has(nesting)
 }
 
-// Whether the bench has a new miss on an open condition, whose first blamed mask is at this
-// nesting.
+// Whether the bench has a miss on this open condition, which she hasn't just run.
+spec fn is_new_miss(exercise: Exercise, condition: Condition) -> Bool {
+  exercise.current_run() is none
+    and exercise.round.is_open(condition)
+    and misses(exercise.round.rule, exercise.bench, condition)
+}
+
+// Whether the bench has such a miss, whose first blamed mask is at this nesting.
 spec fn is_fooled_by(exercise: Exercise, nesting: Nesting) -> Bool {
-  exercise.current_run() is none and any condition: Condition {
-    exercise.round.is_open(condition)
-      and misses(exercise.round.rule, exercise.bench, condition)
+  any condition: Condition {
+    is_new_miss(exercise, condition)
       and blame(exercise.round.rule, exercise.bench, condition).stop is :mask(mask, _)
       and Nesting.at(mask) == nesting
   }
 }
 
-// Runs the two cases that are on the bench.
-pub fn Drill.run(edit self) {
-  // The score doesn't depend on which valid pair it is, or on any earlier miss or hint.
-  spec earns = earns_point(old @exercise.round, old @exercise.bench)
-  claim @points == old @points + if earns { 1 } else { 0 }
-
-  // A new miss on an open condition puts its first blamed mask's nesting on the list. Only a
-  // repeated condition's miss can be put down to anything else.
-  spec before = old @exercise
-  spec rule = before.round.rule
-  claim every condition: Condition {
-    if before.current_run() is none
-        and before.round.is_open(condition)
-        and misses(rule, before.bench, condition) {
-      match blame(rule, before.bench, condition).stop {
-        :mask(mask, _) => @watch_list.was_missed(Nesting.at(mask), @round_number)
+// Whether the list has the bench's miss, if that's a new one on an open condition. It's listed
+// under its first blamed mask's nesting, and only a repeated condition's can be put down to
+// anything else.
+spec fn has_listed_miss(list: WatchList, exercise: Exercise, round_number: Int) -> Bool {
+  rule = exercise.round.rule
+  every condition: Condition {
+    if is_new_miss(exercise, condition) {
+      match blame(rule, exercise.bench, condition).stop {
+        :mask(mask, _) => list.was_missed(Nesting.at(mask), round_number)
         else => times_written(rule, condition) > 1
       }
     }
   }
+}
 
-  // No nesting leaves the list. A clean pass brings it one nearer to being cleared, unless this
-  // rule has already given it a miss or a pass, and nothing else does. It gains a miss and loses
-  // its passes only if it has just fooled her.
+// What running the bench may do to a nesting that's on the list. Only a clean pass brings it nearer
+// to being cleared. It gains a miss, and loses its passes, only if it has just fooled her.
+spec fn is_fair_change(was: Trap, now: Trap, exercise: Exercise, round_number: Int) -> Bool {
+  if is_clean_pass(exercise, was.nesting) { return now == was.after_clean_pass(round_number) }
+  now == was or (is_fooled_by(exercise, was.nesting) and now.is_one_miss_after(was, round_number))
+}
+
+// Runs the two cases that are on the bench.
+pub fn Drill.run(edit self) {
+  spec before = old @exercise
+
+  // The score doesn't depend on which valid pair it is, or on any earlier miss or hint.
+  claim @points == old @points + if earns_point(before.round, before.bench) { 1 } else { 0 }
+
+  // Her miss is listed. No nesting leaves the list, and none joins it unless it has fooled her.
+  claim has_listed_miss(@watch_list, before, @round_number)
   claim every at, was in old @watch_list.traps {
-    @watch_list.traps.get(at) is some(now)
-      and now.nesting == was.nesting
-      and if was.passes < 2
-          and was.scored_in != @round_number
-          and is_clean_pass(before, was.nesting) {
-            now == Trap { ..was, passes: was.passes + 1, scored_in: @round_number }
-          } else {
-            now == was
-              or (is_fooled_by(before, was.nesting) and now.is_one_miss_after(was, @round_number))
-          }
+    @watch_list.traps.get(at) is some(now) and is_fair_change(was, now, before, @round_number)
   }
 
-  // Nor does any other nesting join the list.
   claim every at, now in @watch_list.traps {
     at < old @watch_list.traps.size or is_fooled_by(before, now.nesting)
   }
@@ -138,10 +140,8 @@ pub fn Drill.run(edit self) {
 fn Drill.credit(edit self, condition: Condition) {
   claim @points == old @points + 1 and @round_number == old @round_number
   claim every at, was in old @watch_list.traps {
-    if was.passes < 2
-        and was.scored_in != @round_number
-        and is_first_try_through(old @exercise, condition, was.nesting) {
-      @watch_list.traps.get(at) == Trap { ..was, passes: was.passes + 1, scored_in: @round_number }
+    if is_first_try_through(old @exercise, condition, was.nesting) {
+      @watch_list.traps.get(at) == was.after_clean_pass(@round_number)
     } else {
       @watch_list.traps.get(at) == was
     }
@@ -181,7 +181,7 @@ pub fn Drill.start_round(edit self, stage: Stage) {
   // While any nesting is due, one of those is what the new rule is to be built around.
   claim match @exercise.returning {
     some(nesting) => (old @watch_list).is_due(nesting)
-    none => every trap in old @watch_list.traps { trap.passes == 2 }
+    none => every trap in old @watch_list.traps { not trap.needs_a_pass() }
   }
 
   // She can't do the new rule from memory. It isn't the last one, or one that she knows its nesting

@@ -20,8 +20,23 @@ pub data Trap {
 
 pub fn Trap.is_cleared(self) -> Bool { @passes == passes_to_clear }
 
+// The claims' own word for "not yet cleared". Its 2 is deliberately not `passes_to_clear`. That pins
+// the number, since changing the constant alone then breaks a proof.
+pub spec fn Trap.needs_a_pass(self) -> Bool { @passes < 2 }
+
+// The rule for a clean pass. It brings a nesting one nearer to being cleared, unless this round has
+// already given it a miss or a pass.
+pub spec fn Trap.after_clean_pass(self, round: Int) -> Trap {
+  if @needs_a_pass() and @scored_in != round {
+    Trap { ..self, passes: @passes + 1, scored_in: round }
+  } else {
+    self
+  }
+}
+
 pub spec fn Trap.is_one_miss_after(self, was: Trap, round: Int) -> Bool {
-  @misses == was.misses + 1
+  @nesting == was.nesting
+    and @misses == was.misses + 1
     and @passes == 0
     and @scored_in == round
     and @known_rules == was.known_rules
@@ -62,16 +77,11 @@ pub fn WatchList.record_miss(edit self, nesting: Nesting, round: Int) {
   }
 }
 
-// Notes that the trainee got through these nestings at the first try. A nesting earns at most one
-// pass in a round, and none in a round where it has already fooled her.
+// Notes that the trainee got through these nestings at the first try.
 pub fn WatchList.record_pass(edit self, nestings: [Nesting], round: Int) {
   claim @traps.size == old @traps.size
   claim every at, trap in old @traps {
-    if trap.passes < 2 and trap.scored_in != round and nestings.has(trap.nesting) {
-      @traps.get(at) == Trap { ..trap, passes: trap.passes + 1, scored_in: round }
-    } else {
-      @traps.get(at) == trap
-    }
+    @traps.get(at) == if nestings.has(trap.nesting) { trap.after_clean_pass(round) } else { trap }
   }
 
   for edit trap in @traps {
