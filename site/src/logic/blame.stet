@@ -62,6 +62,12 @@ pub fn blame(rule: Rule, pair: Pair, condition: Condition) -> Blame {
   }
 
   blamed = blamed_masks(rule, pair, condition, helping)
+
+  // Without this step, the proof about a condition that's written once needs a long search.
+  prove if can_be_mended and times_written(rule, condition) == 1 {
+    blamed == masks(rule, pair, condition)
+  }
+
   culprits = blamed.flat_map(mask => at_fault(mask, pair, helping))
   if cancels_out(rule, pair) { return Blame { stop: :cancelled, masks: blamed, culprits } }
   if blamed.first() is some(mask) {
