@@ -14,6 +14,8 @@ import ./systems { System }
 import ./writer { write_new_rule }
 import ./watch_list { Trap, WatchList }
 
+// What the page calls "Rule 2" is the round whose `round_number` is 2, and its "Nestings that
+// fooled you" are the `watch_list`.
 pub type Drill {
   pub readonly seed: u32,
   pub exercise: Exercise,

@@ -41,7 +41,8 @@ pub type Exercise {
   pub readonly hinted: Set<Condition> = Set(),
   pub readonly last_drop: LastDrop = :nothing,
 }
-  // These four are tested as a save is read, and one that breaks them gives way to a new drill.
+  // `is_consistent` tests these four as a save is read, and one that fails gives way to a new
+  // drill.
   claim @round.covers_rule
   claim any question in @round.questions { question.condition == @focus }
   claim every condition in @hinted { @stumbled.has(condition) }

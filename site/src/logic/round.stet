@@ -1,5 +1,5 @@
-// One rule, the conditions that are asked about it, and the credit for showing them. What can be
-// done with its test set is in the parts under round/.
+// One rule, the conditions that are asked about it, and the credit for showing them. The page calls
+// a whole round a rule, as in "Next rule". The parts under round/ trim its test set, and save it.
 part round/drops, round/lean, round/saving, round/shows, round/swap
 
 import ./cases { Case, Condition, ConditionCount, conditions }

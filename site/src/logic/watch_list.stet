@@ -1,4 +1,5 @@
-// The nestings that have fooled the trainee, and which of them comes back next.
+// The nestings that have fooled the trainee, and which of them comes back next. The page's list,
+// "Nestings that fooled you", is a WatchList, and each nesting on it is a Trap.
 import ./nesting { Nesting }
 import ./rule { Rule }
 
@@ -6,7 +7,8 @@ import ./rule { Rule }
 pub const passes_to_clear = 2
 pub type Passes = Int where 0 <= it <= passes_to_clear
 
-// Rounds are numbered from 1. `scored_in` is the last one that added a miss or a pass, and
+// A nesting that has fooled her, and how near it is to being cleared. A round is known by its
+// `Drill.round_number`. `scored_in` is the last one that added a miss or a pass, and
 // `dealt_in` is the last whose rule was built around this nesting. Of the rules that she has left,
 // `known_rules` has the one where it last fooled her, and those where she has passed it since.
 pub data Trap {
@@ -20,8 +22,8 @@ pub data Trap {
 
 pub fn Trap.is_cleared(self) -> Bool { @passes == passes_to_clear }
 
-// The claims' own word for "not yet cleared". Its 2 is deliberately not `passes_to_clear`. That pins
-// the number, since changing the constant alone then breaks a proof.
+// The claims' own word for "not yet cleared". Its 2 is deliberately not `passes_to_clear`. That
+// pins the number, since changing the constant alone then breaks a proof.
 pub spec fn Trap.needs_a_pass(self) -> Bool { @passes < 2 }
 
 // The rule for a clean pass. It brings a nesting one nearer to being cleared, unless this round has

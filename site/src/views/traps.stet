@@ -1,4 +1,4 @@
-// The nestings that have fooled the trainee, and how near each is to being cleared.
+// The nestings that have fooled the trainee, and how near each is to being cleared. Each is a Trap.
 import ../logic/nesting { Nesting, Operand }
 import ../logic/watch_list { Trap, passes_to_clear }
 import ../session
